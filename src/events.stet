@@ -5,4 +5,16 @@ import ./traces { Step }
 // A time on the simulated clock. The move begins at 0.
 pub type Tick = Int
 
-pub type Event = ran(Step) | stalled(PageNumber) | stall_ended | trace_finished
+// Why the source chose a page.
+pub type Reason = demanded | background
+
+pub type Event =
+  // At the destination
+  | ran(Step)
+  | stalled(PageNumber)
+  | stall_ended
+  | trace_finished
+  // At the source
+  | sent(PageNumber, Reason)
+  | timed_out(PageNumber)
+  | released

@@ -1,0 +1,119 @@
+// The rules of the machine's old host. It sends each page until the destination confirms it.
+import sorted { SortedSet }
+import ./events { Event, Reason, Tick }
+import ./memory { Page, PageNumber }
+import ./protocol { Notice, Transfer }
+
+pub type Status = waiting | in_flight | confirmed
+
+type Timer { page: PageNumber, due: Tick }
+
+pub type Source {
+  pub readonly pages: List<Page>,
+  pub readonly statuses: List<Status>,
+  pub readonly unconfirmed_count: Size,
+  pub readonly demands: List<PageNumber> = [],  // not yet confirmed, oldest first
+  waiting: SortedSet<Int>,                      // an index of the pages with that status
+  timers: Deque<Timer> = Deque(),               // soonest first
+  timeout: Int,
+}
+  claim @unconfirmed_count == @statuses.count(status => status is not :confirmed)
+  claim @unconfirmed_count == 0 or @pages.size == @statuses.size
+  claim every page in @demands { page < @statuses.size }
+
+  // The source keeps everything until all pages are confirmed.
+  claim every method {
+    @pages == old @pages or every status in @statuses { status is :confirmed }
+  }
+
+  // A demand is remembered until its page is confirmed.
+  claim every method {
+    every page in old @demands { @demands.has(page) or @statuses.get(page) == :confirmed }
+  }
+
+// `timeout` is how long to wait for a page's confirmation before sending it again.
+pub fn Source.new(take pages: List<Page>, timeout: Int) -> Source {
+  page_count = pages.size
+  Source {
+    pages,
+    statuses: List.filled(page_count, Status.waiting),
+    unconfirmed_count: page_count,
+    waiting: SortedSet.of(List.filled_by(page_count, page => page)),
+    timeout,
+  }
+}
+
+pub fn Source.has_released(self) -> Bool { @unconfirmed_count == 0 }
+
+pub fn Source.receive(edit self, notice: Notice, edit log: List<Event>) {
+  claim if notice is :demand(page) { @demands.has(page) or @statuses.get(page) == :confirmed }
+
+  match notice {
+    // A demand often crosses its page on the way, so one that's in flight isn't sent again at once.
+    // If that copy times out, the next one goes first.
+    :demand(page) => if @statuses[page] is not :confirmed { @demands.push_unique(page) }
+    :confirm(page) => @confirm(page, edit log)
+  }
+}
+
+fn Source.confirm(edit self, page: PageNumber, edit log: List<Event>) {
+  if @statuses[page] is :confirmed { return }
+  @statuses[page] = :confirmed
+  @unconfirmed_count -= 1
+  @demands.retain(demanded => demanded != page)
+  _ = @waiting.remove(page)
+  if @unconfirmed_count == 0 {
+    @pages = []
+    @timers.clear()
+    log.push(:released)
+  }
+}
+
+// Gives up on the copies that should have been confirmed by this tick, so that they're sent again.
+pub fn Source.expire(edit self, now: Tick, edit log: List<Event>) {
+  while @timers.first() is some(timer) and timer.due <= now {
+    page = timer.page
+    @timers.pop_front()
+    if @requeue(page) { log.push(:timed_out(page)) }
+  }
+}
+
+// Returns false if the page has been confirmed meanwhile.
+fn Source.requeue(edit self, page: PageNumber) -> Bool {
+  if @statuses[page] is not :in_flight { return false }
+  @statuses[page] = :waiting
+  _ = @waiting.add(page)
+  true
+}
+
+pub fn Source.next_timeout(self) -> Tick? { @timers.first()?.due }
+
+pub fn Source.has_page_to_send(self) -> Bool { not @waiting.is_empty() }
+
+// Call this only when the link is free. The choice is then as late as it can be, and there's never
+// a queue of background pages for a demanded one to wait behind.
+pub fn Source.send(edit self, now: Tick, edit log: List<Event>) -> Transfer? {
+  // While a demanded page is waiting, a demanded page is what's sent.
+  claim every page in old @demands {
+    if (old @statuses)[page] is :waiting { result is some(sent) and @demands.has(sent.page) }
+  }
+
+  claim if result is some(sent) { (old @pages).get(sent.page) == sent.contents }
+
+  (page, reason) = try @choose()
+  @statuses[page] = :in_flight
+  _ = @waiting.remove(page)
+  @timers.push_back(Timer { page, due: now + @timeout })
+  log.push(:sent(page, reason))
+  Transfer { page, contents: @pages[page] }
+}
+
+fn Source.choose(self) -> (PageNumber, Reason)? {
+  if @demands.first_where(page => @statuses[page] is :waiting) is some(demanded) {
+    return (demanded, :demanded)
+  }
+
+  page = try @waiting.first()
+  if @statuses[page] is not :waiting { panic("the index has only waiting pages") }
+  (page, :background)
+}

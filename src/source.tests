@@ -1,0 +1,49 @@
+const timeout = 10
+
+fn source_of(page_count: Size) -> Source { Source(memory.initial(page_count), timeout) }
+
+fn Source.hear(edit self, notices: [Notice]) -> List<Event> {
+  var log = List<Event>()
+  for notice in notices { @receive(notice, edit log) }
+  log
+}
+
+// Returns the pages that it would send at this tick over a link with no limit.
+fn Source.drain(edit self, now: Tick) -> List<PageNumber> {
+  var log = List<Event>(), sent = List<PageNumber>()
+  @expire(now, edit log)
+  while @send(now, edit log) is some(transfer) { sent.push(transfer.page) }
+  sent
+}
+
+test "demanded pages go first, oldest first, and each page goes once" {
+  var source = source_of(5)
+  _ = source.hear([:demand(4), :demand(2), :demand(4)])
+  expect source.drain(0) == [4, 2, 0, 1, 3]
+}
+
+test "only unconfirmed pages are sent again, and only after the timeout" {
+  var source = source_of(3)
+  _ = source.drain(0)
+  _ = source.hear([:confirm(1), :demand(1)])
+  expect source.drain(timeout - 1) == []
+  expect source.drain(timeout) == [0, 2]
+}
+
+test "a page that's demanded in flight goes first if that copy is lost" {
+  var source = source_of(3)
+  _ = source.drain(0)
+  _ = source.hear([:demand(2)])
+  expect source.drain(1) == []
+  expect source.drain(timeout) == [2, 0, 1]
+}
+
+test "repeated confirmations don't release the memory early, or twice" {
+  var source = source_of(2)
+  _ = source.drain(0)
+  expect source.hear([:confirm(0), :confirm(0)]) == []
+  expect source.pages == memory.initial(2)
+  expect source.hear([:confirm(1), :confirm(1), :demand(0)]) == [:released]
+  expect source.pages.is_empty()
+  expect source.drain(timeout) == []
+}
