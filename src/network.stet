@@ -1,0 +1,61 @@
+// The simulated network. It delays, loses, repeats and reorders messages, but never alters one.
+import random
+import ./events { Tick }
+import ./traces { Ticks }
+
+pub type TicksOrZero = Int where 0 <= it <= 1_000_000_000
+
+// It's never 100, since a move can't finish if every message is lost.
+pub type Percent = Int where 0 <= it <= 99
+
+pub data Conditions {
+  latency: Ticks,
+  jitter: TicksOrZero = 0,  // the most that's added to the latency, at random
+  loss: Percent = 0,
+  duplication: Percent = 0,
+}
+
+pub fn Conditions.longest_round_trip(self) -> Int { 2 * (@latency + @jitter) }
+
+pub data Packet<M> { arrival: Tick, serial: Int, message: M }
+
+// One direction of the connection.
+pub type Channel<M> {
+  pub readonly packets: Heap<Packet<M>>,
+  conditions: Conditions,
+  rng: random.Rng,
+  next_serial: Int = 0,
+}
+
+pub fn Channel.new<M>(conditions: Conditions, take rng: random.Rng) -> Channel<M> {
+  Channel { packets: Heap(), conditions, rng }
+}
+
+pub fn Channel.send<M: Copy>(edit self, message: M, now: Tick) {
+  from message
+
+  if @happens(@conditions.loss) { return }
+  @launch(message, now)
+  if @happens(@conditions.duplication) { @launch(message, now) }
+}
+
+fn Channel.happens<M>(edit self, chance: Percent) -> Bool { @rng.below(100) < chance }
+
+fn Channel.launch<M>(edit self, take message: M, now: Tick) {
+  arrival = now + @conditions.latency + @rng.between(0, @conditions.jitter)
+  @packets.push(Packet { arrival, serial: @next_serial, message }, arrives_before)
+  @next_serial += 1
+}
+
+// Returns the next message that has arrived by this tick.
+pub fn Channel.receive<M>(edit self, now: Tick) -> M? {
+  if (try @next_arrival()) > now { return none }
+  packet = try @packets.pop(arrives_before)
+  take packet.message
+}
+
+pub fn Channel.next_arrival<M>(self) -> Tick? { @packets.peek()?.arrival }
+
+fn arrives_before<M>(a: Packet<M>, b: Packet<M>) -> Bool {
+  (a.arrival, a.serial) < (b.arrival, b.serial)
+}
