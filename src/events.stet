@@ -14,6 +14,9 @@ pub type Event =
   | stalled(PageNumber)
   | stall_ended
   | trace_finished
+  | demanded(PageNumber)
+  | installed(PageNumber)
+  | late_copy_ignored(PageNumber)
   // At the source
   | sent(PageNumber, Reason)
   | timed_out(PageNumber)

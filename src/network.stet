@@ -31,8 +31,11 @@ pub fn Channel.new<M>(conditions: Conditions, take rng: random.Rng) -> Channel<M
   Channel { packets: Heap(), conditions, rng }
 }
 
-pub fn Channel.send<M: Copy>(edit self, message: M, now: Tick) {
-  from message
+pub fn Channel.send<M: Copy + Owned>(edit self, message: M, now: Tick) {
+  claim every packet in @packets.items() {
+    identical(packet.message, message)
+      or any earlier in (old @packets).items() { identical(earlier, packet) }
+  }
 
   if @happens(@conditions.loss) { return }
   @launch(message, now)

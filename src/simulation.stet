@@ -1,0 +1,119 @@
+// Joins the two hosts by the network, and drives them from one clock.
+import random
+import ./destination { Destination }
+import ./events { Event, Tick }
+import ./machine { Machine }
+import ./memory { Page }
+import ./network { Channel, Conditions }
+import ./protocol { Notice, Transfer }
+import ./source { Source }
+import ./traces { Step, Ticks }
+import ./unmoved
+
+pub data Settings {
+  conditions: Conditions,
+  page_interval: Ticks = 1,  // the link takes one page in this many ticks
+  seed: Int = 1,
+}
+
+pub type Simulation {
+  pub readonly source: Source,
+  pub readonly destination: Destination,
+  pub readonly now: Tick = 0,
+  transfers: Channel<Transfer>,
+  notices: Channel<Notice>,
+  page_interval: Ticks,
+  link_free_at: Tick = 0,
+}
+  // Every page that the source holds or has sent is as it was when the move began.
+  claim @source.has_released() or @source.pages == @destination.machine.image
+  claim every packet in @transfers.packets.items() {
+    @destination.machine.image.get(packet.message.page) == packet.message.contents
+  }
+
+  // A page is only confirmed once the destination has it.
+  claim every packet in @notices.packets.items() {
+    if packet.message is :confirm(page) { @destination.machine.pages.has(page) }
+  }
+
+  claim @source.statuses.size == @destination.machine.image.size
+  claim every page, status in @source.statuses {
+    if status is :confirmed { @destination.machine.pages.has(page) }
+  }
+
+// Moves a machine whose memory is `image` while it runs the steps, and returns the final state.
+pub fn run(
+  image: [Page],
+  steps: [Step],
+  settings: Settings,
+  observe: fn(Tick, Event),
+) -> Simulation {
+  // Every read returns what it would have without the move.
+  claim result.destination.machine.reads
+    == unmoved.reads(image, steps, result.destination.machine.steps_done)
+
+  // The source has all of its memory for as long as the destination lacks any.
+  claim result.source.pages == image or result.destination.machine.pages.missing_count == 0
+
+  var simulation = Simulation(image, steps, settings), log = List<Event>()
+  loop {
+    invariant simulation.destination.machine.image == image
+    invariant simulation.destination.machine.steps == steps
+
+    simulation.run_tick(edit log)
+    for event in log { observe(simulation.now, event) }
+    log.clear()
+    simulation.now = simulation.next_tick() else return simulation
+  }
+}
+
+fn Simulation.new(image: [Page], steps: [Step], settings: Settings) -> Simulation {
+  // The timeouts are the longest that an answer can take, so they only expire after a loss.
+  round_trip = settings.conditions.longest_round_trip()
+  moved = Machine(steps, image.size, proof_only(image))
+  Simulation {
+    source: Source(image, timeout: round_trip),
+    destination: Destination(moved, timeout: round_trip + settings.page_interval),
+    transfers: Channel(settings.conditions, random.stream(settings.seed, 0)),
+    notices: Channel(settings.conditions, random.stream(settings.seed, 1)),
+    page_interval: settings.page_interval,
+  }
+}
+
+fn Simulation.run_tick(edit self, edit log: List<Event>) {
+  @run_destination(edit log)
+  @run_source(edit log)
+}
+
+fn Simulation.run_destination(edit self, edit log: List<Event>) {
+  while @transfers.receive(@now) is some(transfer) {
+    reply = @destination.receive(transfer, edit log)
+    @notices.send(reply, @now)
+  }
+
+  @destination.run(@now, edit log)
+  while @destination.send(@now, edit log) is some(notice) { @notices.send(notice, @now) }
+}
+
+fn Simulation.run_source(edit self, edit log: List<Event>) {
+  while @notices.receive(@now) is some(notice) { @source.receive(notice, edit log) }
+  @source.expire(@now, edit log)
+  if @now >= @link_free_at and @source.send(@now, edit log) is some(transfer) {
+    @transfers.send(transfer, @now)
+    @link_free_at = @now + @page_interval
+  }
+}
+
+// Returns the next tick at which anything can happen, or none if the run is over.
+fn Simulation.next_tick(self) -> Tick? {
+  earliest([
+    if @destination.machine.state is :ready_at(tick) { tick } else { none },
+    @destination.next_demand(@now),
+    @transfers.next_arrival(),
+    @notices.next_arrival(),
+    @source.next_timeout(),
+    if @source.has_page_to_send() { @link_free_at } else { none },
+  ])
+}
+
+fn earliest(ticks: [Tick?]) -> Tick? { ticks.filter_map(tick => tick).min() }

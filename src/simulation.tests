@@ -1,0 +1,138 @@
+import ./memory { Address, WordNumber }
+
+const good_link = Settings { conditions: Conditions { latency: 5 } }
+
+data Outcome { end: Simulation, history: List<(Tick, Event)> }
+
+fn outcome_of(page_count: Size, steps: [Step], settings: Settings) -> Outcome {
+  var history = List<(Tick, Event)>()
+  end = run(
+    memory.initial(page_count),
+    steps,
+    settings,
+    (tick, event) => history.push((tick, event)),
+  )
+  Outcome { end, history }
+}
+
+fn play(input: Str, settings: Settings) -> Outcome {
+  parsed = traces.parse(input)
+  outcome_of(parsed.page_count, parsed.steps, settings)
+}
+
+fn Outcome.ticks_of(self, wanted: Event) -> List<Tick> {
+  @history.filter_map(((tick, event)) => if event == wanted { tick } else { none })
+}
+
+test "a demanded page takes one round trip, however many others are waiting" {
+  outcome = play("pages 100\nread 99 1", good_link)
+  expect outcome.ticks_of(:demanded(99)) == [0]
+  expect outcome.ticks_of(:sent(99, :demanded)) == [5]
+  expect outcome.ticks_of(:stall_ended) == [10]
+  expect outcome.ticks_of(:released) == [109]
+  expect outcome.end.destination.machine.reads == [9901]
+}
+
+test "on a slow link, a demanded page takes the next turn" {
+  outcome = play("pages 10\nread 9 0", Settings { ..good_link, page_interval: 4 })
+  expect outcome.ticks_of(:demanded(9)) == [0]
+  expect outcome.ticks_of(:sent(9, :demanded)) == [8]
+  expect outcome.ticks_of(:released) == [46]
+}
+
+// Generated moves use few pages, so that steps often meet on the same word.
+const small_machine = 12
+
+type SmallPage = Int where 0 <= it < small_machine
+type Few = Int where 1 <= it <= 20
+type Chance = Int where 0 <= it <= 80
+type SmallStep = read(SmallPage, WordNumber) | write(SmallPage, WordNumber, Int) | compute(Few)
+
+data SmallMove {
+  small_steps: List<SmallStep>,
+  latency: Few,
+  jitter: Few?,
+  loss: Chance,
+  duplication: Chance,
+  page_interval: Few,
+  seed: Int,
+}
+
+// The steps end by reading every word, so that no damage goes unseen.
+fn SmallMove.steps(self) -> List<Step> {
+  var steps = List<Step>()
+  for step in @small_steps {
+    steps.push(match step {
+      :read(page, word) => :read(Address { page, word })
+      :write(page, word, value) => :write(Address { page, word }, value)
+      :compute(ticks) => :compute(ticks)
+    })
+  }
+
+  for page in 0..small_machine {
+    for word in 0..memory.words_per_page { steps.push(:read(Address { page, word })) }
+  }
+
+  steps
+}
+
+fn SmallMove.settings(self) -> Settings {
+  Settings {
+    conditions: Conditions {
+      latency: @latency,
+      jitter: @jitter else 0,
+      loss: @loss,
+      duplication: @duplication,
+    },
+    page_interval: @page_interval,
+    seed: @seed,
+  }
+}
+
+fn reads_without_a_move(steps: [Step]) -> List<Int> {
+  var written = Map<(Int, Int), Int>(), reads = List<Int>()
+  for step in steps {
+    match step {
+      :read(at) => reads.push(written.get((at.page, at.word)) else (at.page * 100 + at.word))
+      :write(at, value) => written[(at.page, at.word)] = value
+      :compute(_) => {}
+    }
+  }
+
+  reads
+}
+
+test "on any link, the move finishes and the reads are as without it" (move: SmallMove) {
+  outcome = outcome_of(small_machine, move.steps(), move.settings())
+  expect outcome.end.destination.machine.reads == reads_without_a_move(move.steps())
+  expect outcome.ticks_of(:trace_finished).size == 1
+  [released] = outcome.ticks_of(:released) else panic("the source has to release once")
+  for page in 0..small_machine {
+    expect outcome.ticks_of(:installed(page)) is [installed] and installed < released
+  }
+}
+
+test "if nothing is lost, no page is sent or demanded twice" (move: SmallMove) {
+  outcome = outcome_of(small_machine, move.steps(), SmallMove { ..move, loss: 0 }.settings())
+  expect outcome.history.count(((_, event)) => event is :sent(_, _)) == small_machine
+  for page in 0..small_machine { expect outcome.ticks_of(:demanded(page)).size <= 1 }
+}
+
+test "a move finishes even if nearly every message is lost" {
+  outcome = play("pages 2\nread 1 1", Settings { conditions: Conditions { latency: 1, loss: 99 } })
+  expect outcome.end.destination.machine.reads == [101] and outcome.end.source.has_released()
+}
+
+test "skipping idle ticks changes nothing" (move: SmallMove) {
+  outcome = outcome_of(small_machine, move.steps(), move.settings())
+  var slow = Simulation(memory.initial(small_machine), move.steps(), move.settings())
+  var history = List<(Tick, Event)>()
+  for tick in 0..=outcome.end.now {
+    var log = List<Event>()
+    slow.now = tick
+    slow.run_tick(edit log)
+    for event in log { history.push((tick, event)) }
+  }
+
+  expect outcome.history == history
+}
