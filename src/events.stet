@@ -21,3 +21,18 @@ pub type Event =
   | sent(PageNumber, Reason)
   | timed_out(PageNumber)
   | released
+
+pub fn Event.description(self) -> Text {
+  match self {
+    :ran(step) => "machine runs {step.line()}"
+    :stalled(page) => "machine stalls on page {page}"
+    :stall_ended => "machine continues"
+    :trace_finished => "machine finishes its trace"
+    :demanded(page) => "destination demands page {page}"
+    :installed(page) => "destination installs page {page}"
+    :late_copy_ignored(page) => "destination ignores a late copy of page {page}"
+    :sent(page, reason) => "source sends page {page} ({reason.name})"
+    :timed_out(page) => "source times out on page {page}"
+    :released => "source releases its memory"
+  }
+}
