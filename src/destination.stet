@@ -1,12 +1,20 @@
-// The rules of the machine's new host. It runs the machine, and demands each page that stalls it.
+// The rules of the machine's new host. It runs the machine, demands each page that stalls it, and
+// tells the source the pattern of its accesses.
 import ./events { Event, Tick }
 import ./machine { Machine }
 import ./memory { PageNumber }
+import ./patterns { Detector, Pattern }
 import ./protocol { Notice, Transfer }
 
 type Demand { page: PageNumber, repeat_at: Tick }
 
-pub type Destination { pub readonly machine: Machine, timeout: Int, last_demand: Demand? = none }
+pub type Destination {
+  pub readonly machine: Machine,
+  timeout: Int,
+  last_demand: Demand? = none,
+  detector: Detector = Detector(),
+  unsent_pattern: Pattern? = none,
+}
   // A page that has arrived stays.
   claim every method {
     every page: PageNumber {
@@ -29,15 +37,25 @@ pub fn Destination.receive(edit self, transfer: Transfer, edit log: List<Event>)
   :confirm(transfer.page)
 }
 
-pub fn Destination.run(edit self, now: Tick, edit log: List<Event>) { @machine.run(now, edit log) }
+pub fn Destination.run(edit self, now: Tick, edit log: List<Event>) {
+  @machine.run(now, edit log)
+  if @machine.pages.missing_count == 0 { return }
+
+  // Accesses that don't stall count too, or the source would lose track of a run as soon as it
+  // predicted it well.
+  page = @machine.latest_page() else return
+  if @detector.touch(page) is some(pattern) { @unsent_pattern = pattern }
+}
 
 // Returns the next notice that's due.
 pub fn Destination.send(edit self, now: Tick, edit log: List<Event>) -> Notice? {
-  :stalled(page) = @machine.state else return none
-  if @next_demand(now) != now { return none }
-  @last_demand = Demand { page, repeat_at: now + @timeout }
-  log.push(:demanded(page))
-  :demand(page)
+  if @machine.state is :stalled(page) and @next_demand(now) == now {
+    @last_demand = Demand { page, repeat_at: now + @timeout }
+    log.push(:demanded(page))
+    return :demand(page)
+  }
+
+  :hint(try @unsent_pattern.take())
 }
 
 // Returns the first tick, from now on, at which a demand is due.

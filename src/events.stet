@@ -6,7 +6,7 @@ import ./traces { Step }
 pub type Tick = Int
 
 // Why the source chose a page.
-pub type Reason = demanded | background
+pub type Reason = demanded | predicted | background
 
 pub type Event =
   // At the destination

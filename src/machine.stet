@@ -89,6 +89,12 @@ pub fn Machine.run(edit self, now: Tick, edit log: List<Event>) {
   log.push(:ran(step))
 }
 
+// Returns the page that the machine is waiting for, or else the one that its last step used.
+pub fn Machine.latest_page(self) -> PageNumber? {
+  if @state is :stalled(page) { return page }
+  (try @steps.get(@steps_done - 1)).page()
+}
+
 fn Machine.stall(edit self, page: PageNumber, edit log: List<Event>) {
   @state = :stalled(page)
   log.push(:stalled(page))

@@ -4,27 +4,30 @@ import io
 import system
 import ./memory
 import ./network { Conditions, Percent, TicksOrZero }
+import ./planner { Lookahead }
 import ./reports { Tally }
 import ./simulation { Settings }
 import ./traces { Ticks, Trace }
 
 // Simulates moving a running virtual machine ahead of its memory, and reports how it went.
 data Options {
-  file: cli.File?,           // the access trace, or standard input if there's none
-  latency: Ticks = 5,        // how long a message takes
-  page_interval: Ticks = 1,  // send one page in this many ticks
-  jitter: TicksOrZero = 0,   // delay each message by up to this much more
-  loss: Percent = 0,         // lose this share of messages
-  duplication: Percent = 0,  // deliver this share of messages twice
-  seed: Int = 1,             // choose which messages are delayed, lost and repeated
-  log: Bool,                 // print each event before the report
-  reads: Bool,               // print the value of each read in place of the report
+  file: cli.File?,            // the access trace, or standard input if there's none
+  latency: Ticks = 5,         // how long a message takes
+  page_interval: Ticks = 1,   // send one page in this many ticks
+  lookahead: Lookahead = 64,  // predict this far ahead, or with 0, copy in page order
+  jitter: TicksOrZero = 0,    // delay each message by up to this much more
+  loss: Percent = 0,          // lose this share of messages
+  duplication: Percent = 0,   // deliver this share of messages twice
+  seed: Int = 1,              // choose which messages are delayed, lost and repeated
+  log: Bool,                  // print each event before the report
+  reads: Bool,                // print the value of each read in place of the report
 }
 
 Options is cli.Cli {
   file as "TRACE",
   latency as "--latency TICKS",
   page_interval as "--page-interval TICKS",
+  lookahead as "--lookahead PAGES",
   jitter as "--jitter TICKS",
   loss as "--loss PERCENT",
   duplication as "--duplication PERCENT"
@@ -39,6 +42,7 @@ fn Options.settings(self) -> Settings {
       duplication: @duplication,
     },
     page_interval: @page_interval,
+    lookahead: @lookahead,
     seed: @seed,
   }
 }

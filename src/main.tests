@@ -15,7 +15,7 @@ test "the report shows stalls and pages sent" with scenarios {
       Trace        finished at tick 24, 4 of 4 steps run
       Move         finished at tick 109, 100 of 100 pages arrived
       Stalls       2 (20 ticks in all, longest 10)
-      Pages sent   100 (2 demanded, 98 background)
+      Pages sent   100 (2 demanded, 93 predicted, 5 background)
       Late copies  0 ignored
       """)
   })
@@ -39,7 +39,7 @@ test "the log shows each event" with scenarios {
       2: destination installs page 2
       2: machine continues
       2: machine runs read 2 4
-      2: source sends page 1 (background)
+      2: source sends page 1 (predicted)
       3: destination installs page 1
       3: machine finishes its trace
       4: source releases its memory

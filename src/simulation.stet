@@ -5,6 +5,7 @@ import ./events { Event, Tick }
 import ./machine { Machine }
 import ./memory { Page }
 import ./network { Channel, Conditions }
+import ./planner { Lookahead }
 import ./protocol { Notice, Transfer }
 import ./source { Source }
 import ./traces { Step, Ticks }
@@ -13,6 +14,7 @@ import ./unmoved
 pub data Settings {
   conditions: Conditions,
   page_interval: Ticks = 1,  // the link takes one page in this many ticks
+  lookahead: Lookahead = 64,
   seed: Int = 1,
 }
 
@@ -72,7 +74,7 @@ fn Simulation.new(image: [Page], steps: [Step], settings: Settings) -> Simulatio
   round_trip = settings.conditions.longest_round_trip()
   moved = Machine(steps, image.size, proof_only(image))
   Simulation {
-    source: Source(image, timeout: round_trip),
+    source: Source(image, timeout: round_trip, lookahead: settings.lookahead),
     destination: Destination(moved, timeout: round_trip + settings.page_interval),
     transfers: Channel(settings.conditions, random.stream(settings.seed, 0)),
     notices: Channel(settings.conditions, random.stream(settings.seed, 1)),

@@ -40,6 +40,29 @@ test "on a slow link, a demanded page takes the next turn" {
   expect outcome.ticks_of(:released) == [46]
 }
 
+// Counts the stalls in 100 rounds of scans that take turns, each given as a start and a stride.
+fn stalls_in_scans(scans: [(Int, Int)], lookahead: Lookahead) -> Int {
+  var input = "pages 10000\n"
+  for round in 0..100 {
+    for (start, stride) in scans { input.add("read {start + round * stride} 0\ncompute 1\n") }
+  }
+
+  outcome = play(input, Settings { ..good_link, lookahead })
+  outcome.history.count(((_, event)) => event is :stalled(_))
+}
+
+test "a scan stalls only until it's spotted" {
+  scan = (5000, each(1, -1, 7, -40))
+  expect stalls_in_scans([scan], lookahead: 64) <= 4
+  expect stalls_in_scans([scan], lookahead: 0) >= 95
+}
+
+test "scans that take turns are all predicted" {
+  scans = [(5000, 1), (9000, -3), (6000, 20)]
+  expect stalls_in_scans(scans, lookahead: 64) <= 12
+  expect stalls_in_scans(scans, lookahead: 0) == 300
+}
+
 // Generated moves use few pages, so that steps often meet on the same word.
 const small_machine = 12
 
@@ -55,6 +78,7 @@ data SmallMove {
   loss: Chance,
   duplication: Chance,
   page_interval: Few,
+  lookahead: Few?,
   seed: Int,
 }
 
@@ -85,6 +109,7 @@ fn SmallMove.settings(self) -> Settings {
       duplication: @duplication,
     },
     page_interval: @page_interval,
+    lookahead: @lookahead else 0,
     seed: @seed,
   }
 }

@@ -1,7 +1,7 @@
 // The rules of the machine's old host. It sends each page until the destination confirms it.
-import sorted { SortedSet }
 import ./events { Event, Reason, Tick }
 import ./memory { Page, PageNumber }
+import ./planner { Lookahead, Planner }
 import ./protocol { Notice, Transfer }
 
 pub type Status = waiting | in_flight | confirmed
@@ -13,7 +13,7 @@ pub type Source {
   pub readonly statuses: List<Status>,
   pub readonly unconfirmed_count: Size,
   pub readonly demands: List<PageNumber> = [],  // not yet confirmed, oldest first
-  waiting: SortedSet<Int>,                      // an index of the pages with that status
+  planner: Planner,                             // has the waiting pages
   timers: Deque<Timer> = Deque(),               // soonest first
   timeout: Int,
 }
@@ -32,13 +32,13 @@ pub type Source {
   }
 
 // `timeout` is how long to wait for a page's confirmation before sending it again.
-pub fn Source.new(take pages: List<Page>, timeout: Int) -> Source {
+pub fn Source.new(take pages: List<Page>, timeout: Int, lookahead: Lookahead) -> Source {
   page_count = pages.size
   Source {
     pages,
     statuses: List.filled(page_count, Status.waiting),
     unconfirmed_count: page_count,
-    waiting: SortedSet.of(List.filled_by(page_count, page => page)),
+    planner: Planner(page_count, lookahead),
     timeout,
   }
 }
@@ -53,6 +53,7 @@ pub fn Source.receive(edit self, notice: Notice, edit log: List<Event>) {
     // If that copy times out, the next one goes first.
     :demand(page) => if @statuses[page] is not :confirmed { @demands.push_unique(page) }
     :confirm(page) => @confirm(page, edit log)
+    :hint(pattern) => @planner.follow(pattern)
   }
 }
 
@@ -61,7 +62,7 @@ fn Source.confirm(edit self, page: PageNumber, edit log: List<Event>) {
   @statuses[page] = :confirmed
   @unconfirmed_count -= 1
   @demands.retain(demanded => demanded != page)
-  _ = @waiting.remove(page)
+  @planner.remove(page)
   if @unconfirmed_count == 0 {
     @pages = []
     @timers.clear()
@@ -82,13 +83,13 @@ pub fn Source.expire(edit self, now: Tick, edit log: List<Event>) {
 fn Source.requeue(edit self, page: PageNumber) -> Bool {
   if @statuses[page] is not :in_flight { return false }
   @statuses[page] = :waiting
-  _ = @waiting.add(page)
+  @planner.add(page)
   true
 }
 
 pub fn Source.next_timeout(self) -> Tick? { @timers.first()?.due }
 
-pub fn Source.has_page_to_send(self) -> Bool { not @waiting.is_empty() }
+pub fn Source.has_page_to_send(self) -> Bool { not @planner.is_empty() }
 
 // Call this only when the link is free. The choice is then as late as it can be, and there's never
 // a queue of background pages for a demanded one to wait behind.
@@ -102,18 +103,18 @@ pub fn Source.send(edit self, now: Tick, edit log: List<Event>) -> Transfer? {
 
   (page, reason) = try @choose()
   @statuses[page] = :in_flight
-  _ = @waiting.remove(page)
+  @planner.remove(page)
   @timers.push_back(Timer { page, due: now + @timeout })
   log.push(:sent(page, reason))
   Transfer { page, contents: @pages[page] }
 }
 
-fn Source.choose(self) -> (PageNumber, Reason)? {
+fn Source.choose(edit self) -> (PageNumber, Reason)? {
   if @demands.first_where(page => @statuses[page] is :waiting) is some(demanded) {
     return (demanded, :demanded)
   }
 
-  page = try @waiting.first()
-  if @statuses[page] is not :waiting { panic("the index has only waiting pages") }
-  (page, :background)
+  (page, reason) = try @planner.propose()
+  if @statuses[page] is not :waiting { panic("the planner has only waiting pages") }
+  (page, reason)
 }

@@ -1,6 +1,10 @@
+import ./patterns { Pattern, Run }
+
 const timeout = 10
 
-fn source_of(page_count: Size) -> Source { Source(memory.initial(page_count), timeout) }
+fn source_of(page_count: Size) -> Source {
+  Source(memory.initial(page_count), timeout, lookahead: 4)
+}
 
 fn Source.hear(edit self, notices: [Notice]) -> List<Event> {
   var log = List<Event>()
@@ -20,6 +24,13 @@ test "demanded pages go first, oldest first, and each page goes once" {
   var source = source_of(5)
   _ = source.hear([:demand(4), :demand(2), :demand(4)])
   expect source.drain(0) == [4, 2, 0, 1, 3]
+}
+
+test "a demanded page goes ahead of those that were predicted earlier" {
+  var source = source_of(10)
+  pattern = Pattern { serial: 1, latest: 4, runs: [Run { last: 4, stride: 2 }] }
+  _ = source.hear([:hint(pattern), :demand(1)])
+  expect source.drain(0)[..3] == [1, 6, 8]
 }
 
 test "only unconfirmed pages are sent again, and only after the timeout" {

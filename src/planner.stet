@@ -1,0 +1,75 @@
+// Chooses the next page to copy when none is demanded. It tries the pages ahead of each recent run,
+// and then spreads out from the page that the machine touched last.
+import bitset { BitSet }
+import sorted { SortedSet }
+import ./events { Reason }
+import ./memory { PageNumber }
+import ./patterns { Pattern }
+
+// How many pages ahead to predict. With 0, pages are copied in order. It's limited because each new
+// pattern costs a search of this length.
+pub type Lookahead = Int where 0 <= it <= 4096
+
+pub type Planner {
+  // Both sets have the pages that are waiting to be sent. The first is much quicker to test.
+  waiting: BitSet,
+  ordered: SortedSet<Int>,
+  lookahead: Lookahead,
+  pattern: Pattern? = none,
+  guesses: Int = 0,  // how many pages ahead of this pattern's runs have been tried
+}
+
+pub fn Planner.new(page_count: Size, lookahead: Lookahead) -> Planner {
+  var planner = Planner { waiting: BitSet(), ordered: SortedSet(), lookahead }
+  for page in 0..page_count { planner.add(page) }
+  planner
+}
+
+pub fn Planner.add(edit self, page: PageNumber) {
+  @waiting.add(page)
+  _ = @ordered.add(page)
+}
+
+pub fn Planner.remove(edit self, page: PageNumber) {
+  if @waiting.remove(page) { _ = @ordered.remove(page) }
+}
+
+pub fn Planner.is_empty(self) -> Bool { @ordered.is_empty() }
+
+// Ignores a pattern that a newer one overtook on the way.
+pub fn Planner.follow(edit self, pattern: Pattern) {
+  if @lookahead == 0 { return }
+  if @pattern is some(current) and current.serial >= pattern.serial { return }
+  @pattern = pattern
+  @guesses = 0
+}
+
+// Returns a waiting page, for the caller to send and remove.
+pub fn Planner.propose(edit self) -> (PageNumber, Reason)? {
+  if @next_along_runs() is some(ahead) { return (ahead, :predicted) }
+  latest = @pattern?.latest else return (try @nearest(0), :background)
+  page = try @nearest(latest)
+  (page, if (page - latest).abs() <= @lookahead { :predicted } else { :background })
+}
+
+// Tries the first page ahead of every run, then the second, and so on.
+fn Planner.next_along_runs(edit self) -> PageNumber? {
+  some(pattern) = @pattern else return none
+  while @guesses < @lookahead * pattern.runs.size {
+    run = pattern.runs[@guesses % pattern.runs.size]
+    page = run.last + run.stride * (@guesses / pattern.runs.size + 1)
+    @guesses += 1
+    if @waiting.has(page) { return page }
+  }
+
+  none
+}
+
+// On a tie, the higher page wins, since programs more often go up.
+fn Planner.nearest(self, center: PageNumber) -> PageNumber? {
+  above = @ordered.iter().at_least(center).first()
+  below = @ordered.iter().less_than(center).descending().first()
+  if above is some(high) and below is some(low) and center - low < high - center { return low }
+  page = try (above else below)
+  page
+}
