@@ -13,7 +13,8 @@ pub type Destination {
   timeout: Int,
   last_demand: Demand? = none,
   detector: Detector = Detector(),
-  unsent_pattern: Pattern? = none,
+  pattern: Pattern? = none,
+  is_pattern_sent: Bool = false,
 }
   // A page that has arrived stays.
   claim every method {
@@ -44,7 +45,16 @@ pub fn Destination.run(edit self, now: Tick, edit log: List<Event>) {
   // Accesses that don't stall count too, or the source would lose track of a run as soon as it
   // predicted it well.
   page = @machine.latest_page() else return
-  if @detector.touch(page) is some(pattern) { @unsent_pattern = pattern }
+  if @detector.touch(page) is some(pattern) {
+    @pattern = pattern
+    @is_pattern_sent = false
+  }
+}
+
+// The last demand and pattern may have been lost, so they're due as soon as the connection is back.
+pub fn Destination.lose_connection(edit self) {
+  @last_demand = none
+  @is_pattern_sent = false
 }
 
 // Returns the next notice that's due.
@@ -55,7 +65,9 @@ pub fn Destination.send(edit self, now: Tick, edit log: List<Event>) -> Notice? 
     return :demand(page)
   }
 
-  :hint(try @unsent_pattern.take())
+  if @is_pattern_sent { return none }
+  @is_pattern_sent = true
+  :hint(try @pattern)
 }
 
 // Returns the first tick, from now on, at which a demand is due.

@@ -21,6 +21,9 @@ pub type Event =
   | sent(PageNumber, Reason)
   | timed_out(PageNumber)
   | released
+  // Between them
+  | paused
+  | resumed
 
 pub fn Event.description(self) -> Text {
   match self {
@@ -34,5 +37,7 @@ pub fn Event.description(self) -> Text {
     :sent(page, reason) => "source sends page {page} ({reason.name})"
     :timed_out(page) => "source times out on page {page}"
     :released => "source releases its memory"
+    :paused => "connection breaks, and the move pauses"
+    :resumed => "connection is back, and the move resumes"
   }
 }

@@ -4,6 +4,7 @@ import io
 import system
 import ./memory
 import ./network { Conditions, Percent, TicksOrZero }
+import ./outages { Outage, ScheduledTick }
 import ./planner { Lookahead }
 import ./reports { Tally }
 import ./simulation { Settings }
@@ -11,16 +12,17 @@ import ./traces { Ticks, Trace }
 
 // Simulates moving a running virtual machine ahead of its memory, and reports how it went.
 data Options {
-  file: cli.File?,            // the access trace, or standard input if there's none
-  latency: Ticks = 5,         // how long a message takes
-  page_interval: Ticks = 1,   // send one page in this many ticks
-  lookahead: Lookahead = 64,  // predict this far ahead, or with 0, copy in page order
-  jitter: TicksOrZero = 0,    // delay each message by up to this much more
-  loss: Percent = 0,          // lose this share of messages
-  duplication: Percent = 0,   // deliver this share of messages twice
-  seed: Int = 1,              // choose which messages are delayed, lost and repeated
-  log: Bool,                  // print each event before the report
-  reads: Bool,                // print the value of each read in place of the report
+  file: cli.File?,                        // the access trace, or standard input if there's none
+  latency: Ticks = 5,                     // how long a message takes
+  page_interval: Ticks = 1,               // send one page in this many ticks
+  lookahead: Lookahead = 64,              // predict this far ahead, or with 0, copy in page order
+  jitter: TicksOrZero = 0,                // delay each message by up to this much more
+  loss: Percent = 0,                      // lose this share of messages
+  duplication: Percent = 0,               // deliver this share of messages twice
+  seed: Int = 1,                          // choose which messages are delayed, lost and repeated
+  outages: List<(ScheduledTick, Ticks)>,  // break the connection at tick AT for this long
+  log: Bool,                              // print each event before the report
+  reads: Bool,                            // print the value of each read in place of the report
 }
 
 Options is cli.Cli {
@@ -30,7 +32,8 @@ Options is cli.Cli {
   lookahead as "--lookahead PAGES",
   jitter as "--jitter TICKS",
   loss as "--loss PERCENT",
-  duplication as "--duplication PERCENT"
+  duplication as "--duplication PERCENT",
+  outages as "--outage AT TICKS"
 }
 
 fn Options.settings(self) -> Settings {
@@ -44,6 +47,7 @@ fn Options.settings(self) -> Settings {
     page_interval: @page_interval,
     lookahead: @lookahead,
     seed: @seed,
+    outages: @outages.map(((start, length)) => Outage { start, length }),
   }
 }
 

@@ -17,12 +17,26 @@ test "the report shows stalls and pages sent" with scenarios {
       Stalls       2 (20 ticks in all, longest 10)
       Pages sent   100 (2 demanded, 93 predicted, 5 background)
       Late copies  0 ignored
+      Pauses       0
+      """)
+  })
+}
+
+test "outages that overlap make one pause" with scenarios {
+  with_tool(() => {
+    expect run_command("small --outage 20 30 --outage 0 25 --outage 100 10") == printed("""
+      Trace        finished at tick 74, 4 of 4 steps run
+      Move         finished at tick 179, 100 of 100 pages arrived
+      Stalls       2 (70 ticks in all, longest 60)
+      Pages sent   110 (2 demanded, 103 predicted, 5 background)
+      Late copies  5 ignored
+      Pauses       2 (60 ticks in all, longest 50)
       """)
   })
 }
 
 test "the reads don't depend on the link" with scenarios {
-  link = each("", "--loss 60 --duplication 60 --jitter 30 --page-interval 3")
+  link = each("", "--loss 60 --duplication 60 --jitter 30 --page-interval 3", "--outage 12 40")
   with_tool(() => {
     expect run_command("small --reads {link}".trim()) == printed("9901\n-7\n5001")
   })

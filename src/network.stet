@@ -57,6 +57,8 @@ pub fn Channel.receive<M>(edit self, now: Tick) -> M? {
   take packet.message
 }
 
+pub fn Channel.lose_all<M>(edit self) { @packets.clear() }
+
 pub fn Channel.next_arrival<M>(self) -> Tick? { @packets.peek()?.arrival }
 
 fn arrives_before<M>(a: Packet<M>, b: Packet<M>) -> Bool {

@@ -3,11 +3,29 @@ import unicode
 import ./events { Event, Reason, Tick }
 import ./simulation { Simulation }
 
+// Waits of one kind, which never overlap.
+type Waits { count: Int = 0, total: Int = 0, longest: Int = 0, open_since: Tick? = none }
+
+fn Waits.begin(edit self, now: Tick) {
+  @count += 1
+  @open_since = now
+}
+
+fn Waits.end(edit self, now: Tick) {
+  since = @open_since.take() else panic("a wait ends only after it begins")
+  @total += now - since
+  @longest = max(@longest, now - since)
+}
+
+fn Waits.summary(self) -> Text {
+  if @count == 0 { return "0" }
+  total = @total.with_noun("tick")
+  "{@count.with_commas()} ({total} in all, longest {@longest.with_commas()})"
+}
+
 pub type Tally {
-  stalls: Int = 0,
-  stalled_ticks: Int = 0,
-  longest_stall: Int = 0,
-  stalled_since: Tick? = none,
+  stalls: Waits = Waits {},
+  pauses: Waits = Waits {},
   sent: List<Int> = List.filled(Reason.all.size, 0),  // for each reason
   late_copies: Int = 0,
   trace_finished_at: Tick? = none,
@@ -18,23 +36,16 @@ pub fn Tally.new() -> Tally { Tally {} }
 
 pub fn Tally.record(edit self, now: Tick, event: Event) {
   match event {
-    :stalled(_) => {
-      @stalls += 1
-      @stalled_since = now
-    }
-    :stall_ended => @end_stall(now)
+    :stalled(_) => @stalls.begin(now)
+    :stall_ended => @stalls.end(now)
+    :paused => @pauses.begin(now)
+    :resumed => @pauses.end(now)
     :sent(_, reason) => @sent[Int(reason)] += 1
     :late_copy_ignored(_) => @late_copies += 1
     :trace_finished => @trace_finished_at = now
     :released => @released_at = now
     :ran(_) | :demanded(_) | :installed(_) | :timed_out(_) => {}
   }
-}
-
-fn Tally.end_stall(edit self, now: Tick) {
-  since = @stalled_since.take() else return
-  @stalled_ticks += now - since
-  @longest_stall = max(@longest_stall, now - since)
 }
 
 pub fn Tally.report(self, end: Simulation) -> Text {
@@ -45,9 +56,10 @@ pub fn Tally.report(self, end: Simulation) -> Text {
   rows: List<List<Text>> = [
     ["Trace", "{ending(@trace_finished_at)}, {steps} run"],
     ["Move", "{ending(@released_at)}, {arrived} arrived"],
-    ["Stalls", @stall_summary()],
+    ["Stalls", @stalls.summary()],
     ["Pages sent", @sent_summary()],
     ["Late copies", "{@late_copies.with_commas()} ignored"],
+    ["Pauses", @pauses.summary()],
   ]
 
   unicode.format_table(rows, [])
@@ -60,12 +72,6 @@ fn part_of(part: Int, whole: Int, noun: Str) -> Text {
 fn ending(finished_at: Tick?) -> Text {
   tick = finished_at else return "unfinished"
   "finished at tick {tick.with_commas()}"
-}
-
-fn Tally.stall_summary(self) -> Text {
-  if @stalls == 0 { return "0" }
-  total = @stalled_ticks.with_noun("tick")
-  "{@stalls.with_commas()} ({total} in all, longest {@longest_stall.with_commas()})"
 }
 
 fn Tally.sent_summary(self) -> Text {

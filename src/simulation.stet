@@ -5,6 +5,7 @@ import ./events { Event, Tick }
 import ./machine { Machine }
 import ./memory { Page }
 import ./network { Channel, Conditions }
+import ./outages { Outage, Schedule }
 import ./planner { Lookahead }
 import ./protocol { Notice, Transfer }
 import ./source { Source }
@@ -16,6 +17,7 @@ pub data Settings {
   page_interval: Ticks = 1,  // the link takes one page in this many ticks
   lookahead: Lookahead = 64,
   seed: Int = 1,
+  outages: List<Outage> = [],
 }
 
 pub type Simulation {
@@ -26,6 +28,8 @@ pub type Simulation {
   notices: Channel<Notice>,
   page_interval: Ticks,
   link_free_at: Tick = 0,
+  schedule: Schedule,
+  is_connected: Bool = true,
 }
   // Every page that the source holds or has sent is as it was when the move began.
   claim @source.has_released() or @source.pages == @destination.machine.image
@@ -79,12 +83,28 @@ fn Simulation.new(image: [Page], steps: [Step], settings: Settings) -> Simulatio
     transfers: Channel(settings.conditions, random.stream(settings.seed, 0)),
     notices: Channel(settings.conditions, random.stream(settings.seed, 1)),
     page_interval: settings.page_interval,
+    schedule: Schedule(settings.outages),
   }
 }
 
 fn Simulation.run_tick(edit self, edit log: List<Event>) {
+  if @is_moving() { @update_connection(edit log) }
   @run_destination(edit log)
   @run_source(edit log)
+}
+
+fn Simulation.is_moving(self) -> Bool { not @source.has_released() }
+
+fn Simulation.update_connection(edit self, edit log: List<Event>) {
+  was_connected = @is_connected
+  @is_connected = @schedule.advance_to(@now)
+  if @is_connected == was_connected { return }
+  if @is_connected { return log.push(:resumed) }
+  @transfers.lose_all()
+  @notices.lose_all()
+  @source.lose_connection()
+  @destination.lose_connection()
+  log.push(:paused)
 }
 
 fn Simulation.run_destination(edit self, edit log: List<Event>) {
@@ -94,11 +114,13 @@ fn Simulation.run_destination(edit self, edit log: List<Event>) {
   }
 
   @destination.run(@now, edit log)
+  if not @is_connected { return }
   while @destination.send(@now, edit log) is some(notice) { @notices.send(notice, @now) }
 }
 
 fn Simulation.run_source(edit self, edit log: List<Event>) {
   while @notices.receive(@now) is some(notice) { @source.receive(notice, edit log) }
+  if not @is_connected { return }
   @source.expire(@now, edit log)
   if @now >= @link_free_at and @source.send(@now, edit log) is some(transfer) {
     @transfers.send(transfer, @now)
@@ -110,9 +132,16 @@ fn Simulation.run_source(edit self, edit log: List<Event>) {
 fn Simulation.next_tick(self) -> Tick? {
   earliest([
     if @destination.machine.state is :ready_at(tick) { tick } else { none },
-    @destination.next_demand(@now),
     @transfers.next_arrival(),
     @notices.next_arrival(),
+    if @is_connected { @next_send() } else { none },
+    if @is_moving() { @schedule.next_change(@now) } else { none },
+  ])
+}
+
+fn Simulation.next_send(self) -> Tick? {
+  earliest([
+    @destination.next_demand(@now),
     @source.next_timeout(),
     if @source.has_page_to_send() { @link_free_at } else { none },
   ])

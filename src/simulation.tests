@@ -40,6 +40,35 @@ test "on a slow link, a demanded page takes the next turn" {
   expect outcome.ticks_of(:released) == [46]
 }
 
+fn broken(start: Size, length: Ticks) -> Settings {
+  Settings { ..good_link, outages: [Outage { start, length }] }
+}
+
+test "a demand that's lost in a break is repeated when the connection is back" {
+  outcome = play("pages 100\nread 99 1", broken(2, 3))
+  expect outcome.ticks_of(:paused) == [2] and outcome.ticks_of(:resumed) == [5]
+  expect outcome.ticks_of(:demanded(99)) == [0, 5]
+  expect outcome.ticks_of(:stall_ended) == [15]
+}
+
+test "a resumed move sends only what wasn't confirmed" {
+  outcome = play("pages 100", broken(30, 1000))
+  expect outcome.ticks_of(:sent(19, :background)) == [19]
+  expect outcome.ticks_of(:sent(20, :background)) == [20, 1030]
+  expect outcome.ticks_of(:released) == [1119]
+}
+
+test "the machine writes during a break, and the page that's sent again doesn't undo that" {
+  outcome = play("pages 1\ncompute 8\nwrite 0 3 42\ncompute 100\nread 0 3", broken(7, 20))
+  expect outcome.ticks_of(:ran(:write(Address { page: 0, word: 3 }, 42))) == [8]
+  expect outcome.ticks_of(:late_copy_ignored(0)) == [32]
+  expect outcome.end.destination.machine.reads == [42]
+}
+
+test "a break after the move pauses nothing" {
+  expect play("pages 1\ncompute 100", broken(50, 5)).ticks_of(:paused) == []
+}
+
 // Counts the stalls in 100 rounds of scans that take turns, each given as a start and a stride.
 fn stalls_in_scans(scans: [(Int, Int)], lookahead: Lookahead) -> Int {
   var input = "pages 10000\n"
@@ -80,6 +109,7 @@ data SmallMove {
   page_interval: Few,
   lookahead: Few?,
   seed: Int,
+  outages: List<(u8, Few)>,
 }
 
 // The steps end by reading every word, so that no damage goes unseen.
@@ -111,6 +141,7 @@ fn SmallMove.settings(self) -> Settings {
     page_interval: @page_interval,
     lookahead: @lookahead else 0,
     seed: @seed,
+    outages: @outages.map(((start, length)) => Outage { start, length }),
   }
 }
 
@@ -138,9 +169,18 @@ test "on any link, the move finishes and the reads are as without it" (move: Sma
 }
 
 test "if nothing is lost, no page is sent or demanded twice" (move: SmallMove) {
-  outcome = outcome_of(small_machine, move.steps(), SmallMove { ..move, loss: 0 }.settings())
+  lossless = SmallMove { ..move, loss: 0, outages: [] }
+  outcome = outcome_of(small_machine, move.steps(), lossless.settings())
   expect outcome.history.count(((_, event)) => event is :sent(_, _)) == small_machine
   for page in 0..small_machine { expect outcome.ticks_of(:demanded(page)).size <= 1 }
+}
+
+test "nothing crosses a broken connection" (move: SmallMove) {
+  for (tick, event) in outcome_of(small_machine, move.steps(), move.settings()).history {
+    if event is :sent(_, _) | :demanded(_) | :installed(_) | :released {
+      expect not move.outages.any(((start, length)) => start <= tick < Int(start) + length)
+    }
+  }
 }
 
 test "a move finishes even if nearly every message is lost" {

@@ -79,6 +79,11 @@ pub fn Source.expire(edit self, now: Tick, edit log: List<Event>) {
   }
 }
 
+// The source can't know which of the pages in flight got through, so it will send them all again.
+pub fn Source.lose_connection(edit self) {
+  while @timers.pop_front() is some(timer) { _ = @requeue(timer.page) }
+}
+
 // Returns false if the page has been confirmed meanwhile.
 fn Source.requeue(edit self, page: PageNumber) -> Bool {
   if @statuses[page] is not :in_flight { return false }
