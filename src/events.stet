@@ -5,6 +5,8 @@ import ./traces { Step }
 // A time on the simulated clock. The move begins at 0.
 pub type Tick = Int
 
+pub type Host = source | destination
+
 // Why the source chose a page.
 pub type Reason = demanded | predicted | background
 
@@ -21,9 +23,10 @@ pub type Event =
   | sent(PageNumber, Reason)
   | timed_out(PageNumber)
   | released
-  // Between them
+  // Faults
   | paused
   | resumed
+  | crashed(Host)
 
 pub fn Event.description(self) -> Text {
   match self {
@@ -39,5 +42,6 @@ pub fn Event.description(self) -> Text {
     :released => "source releases its memory"
     :paused => "connection breaks, and the move pauses"
     :resumed => "connection is back, and the move resumes"
+    :crashed(host) => "{host.name} crashes"
   }
 }

@@ -7,7 +7,7 @@ import ./network { Conditions, Percent, TicksOrZero }
 import ./outages { Outage, ScheduledTick }
 import ./planner { Lookahead }
 import ./reports { Tally }
-import ./simulation { Settings }
+import ./simulation { Crash, Settings }
 import ./traces { Ticks, Trace }
 
 // Simulates moving a running virtual machine ahead of its memory, and reports how it went.
@@ -21,6 +21,8 @@ data Options {
   duplication: Percent = 0,               // deliver this share of messages twice
   seed: Int = 1,                          // choose which messages are delayed, lost and repeated
   outages: List<(ScheduledTick, Ticks)>,  // break the connection at tick AT for this long
+  crash_source: ScheduledTick?,           // crash the source at this tick
+  crash_destination: ScheduledTick?,      // crash the destination at this tick
   log: Bool,                              // print each event before the report
   reads: Bool,                            // print the value of each read in place of the report
 }
@@ -33,10 +35,15 @@ Options is cli.Cli {
   jitter as "--jitter TICKS",
   loss as "--loss PERCENT",
   duplication as "--duplication PERCENT",
-  outages as "--outage AT TICKS"
+  outages as "--outage AT TICKS",
+  crash_source as "--crash-source AT",
+  crash_destination as "--crash-destination AT"
 }
 
 fn Options.settings(self) -> Settings {
+  var crashes = List<Crash>()
+  if @crash_source is some(at) { crashes.push(Crash { host: :source, at }) }
+  if @crash_destination is some(at) { crashes.push(Crash { host: :destination, at }) }
   Settings {
     conditions: Conditions {
       latency: @latency,
@@ -48,6 +55,7 @@ fn Options.settings(self) -> Settings {
     lookahead: @lookahead,
     seed: @seed,
     outages: @outages.map(((start, length)) => Outage { start, length }),
+    crashes,
   }
 }
 

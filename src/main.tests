@@ -18,6 +18,7 @@ test "the report shows stalls and pages sent" with scenarios {
       Pages sent   100 (2 demanded, 93 predicted, 5 background)
       Late copies  0 ignored
       Pauses       0
+      Crashes      none
       """)
   })
 }
@@ -31,6 +32,21 @@ test "outages that overlap make one pause" with scenarios {
       Pages sent   110 (2 demanded, 103 predicted, 5 background)
       Late copies  5 ignored
       Pauses       2 (60 ticks in all, longest 50)
+      Crashes      none
+      """)
+  })
+}
+
+test "the report shows where a crash stopped the machine" with scenarios {
+  with_tool(() => {
+    expect run_command("small --crash-source 12") == printed("""
+      Trace        unfinished, 1 of 4 steps run
+      Move         unfinished, 12 of 100 pages arrived
+      Stalls       1 (10 ticks in all, longest 10), and 1 that never ended
+      Pages sent   12 (1 demanded, 6 predicted, 5 background)
+      Late copies  0 ignored
+      Pauses       0
+      Crashes      source at tick 12
       """)
   })
 }

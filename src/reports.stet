@@ -1,23 +1,26 @@
 // Adds up a move's events, and words the report.
 import unicode
 import ./events { Event, Reason, Tick }
-import ./simulation { Simulation }
+import ./simulation { Crash, Simulation }
 
-// Waits of one kind, which never overlap.
+// Waits of one kind, which never overlap. The numbers are for those that have ended.
 type Waits { count: Int = 0, total: Int = 0, longest: Int = 0, open_since: Tick? = none }
 
-fn Waits.begin(edit self, now: Tick) {
-  @count += 1
-  @open_since = now
-}
+fn Waits.begin(edit self, now: Tick) { @open_since = now }
 
 fn Waits.end(edit self, now: Tick) {
   since = @open_since.take() else panic("a wait ends only after it begins")
+  @count += 1
   @total += now - since
   @longest = max(@longest, now - since)
 }
 
 fn Waits.summary(self) -> Text {
+  if @open_since is none { return @ended_summary() }
+  if @count == 0 { "1 that never ended" } else { "{@ended_summary()}, and 1 that never ended" }
+}
+
+fn Waits.ended_summary(self) -> Text {
   if @count == 0 { return "0" }
   total = @total.with_noun("tick")
   "{@count.with_commas()} ({total} in all, longest {@longest.with_commas()})"
@@ -30,6 +33,7 @@ pub type Tally {
   late_copies: Int = 0,
   trace_finished_at: Tick? = none,
   released_at: Tick? = none,
+  crashes: List<Crash> = [],
 }
 
 pub fn Tally.new() -> Tally { Tally {} }
@@ -44,6 +48,7 @@ pub fn Tally.record(edit self, now: Tick, event: Event) {
     :late_copy_ignored(_) => @late_copies += 1
     :trace_finished => @trace_finished_at = now
     :released => @released_at = now
+    :crashed(host) => @crashes.push(Crash { host, at: now })
     :ran(_) | :demanded(_) | :installed(_) | :timed_out(_) => {}
   }
 }
@@ -60,6 +65,7 @@ pub fn Tally.report(self, end: Simulation) -> Text {
     ["Pages sent", @sent_summary()],
     ["Late copies", "{@late_copies.with_commas()} ignored"],
     ["Pauses", @pauses.summary()],
+    ["Crashes", @crash_summary()],
   ]
 
   unicode.format_table(rows, [])
@@ -72,6 +78,11 @@ fn part_of(part: Int, whole: Int, noun: Str) -> Text {
 fn ending(finished_at: Tick?) -> Text {
   tick = finished_at else return "unfinished"
   "finished at tick {tick.with_commas()}"
+}
+
+fn Tally.crash_summary(self) -> Text {
+  if @crashes.is_empty() { return "none" }
+  @crashes.map(crash => "{crash.host.name} at tick {crash.at.with_commas()}").join(", ")
 }
 
 fn Tally.sent_summary(self) -> Text {

@@ -1,7 +1,7 @@
 // Joins the two hosts by the network, and drives them from one clock.
 import random
 import ./destination { Destination }
-import ./events { Event, Tick }
+import ./events { Event, Host, Tick }
 import ./machine { Machine }
 import ./memory { Page }
 import ./network { Channel, Conditions }
@@ -12,18 +12,24 @@ import ./source { Source }
 import ./traces { Step, Ticks }
 import ./unmoved
 
+// A host that crashes loses its memory and never comes back. What it has sent may still arrive.
+pub data Crash { host: Host, at: Tick }
+
 pub data Settings {
   conditions: Conditions,
   page_interval: Ticks = 1,  // the link takes one page in this many ticks
   lookahead: Lookahead = 64,
   seed: Int = 1,
   outages: List<Outage> = [],
+  crashes: List<Crash> = [],
 }
 
 pub type Simulation {
   pub readonly source: Source,
   pub readonly destination: Destination,
   pub readonly now: Tick = 0,
+  pub readonly crashed: List<Host> = [],
+  upcoming_crashes: Deque<Crash>,  // soonest first
   transfers: Channel<Transfer>,
   notices: Channel<Notice>,
   page_interval: Ticks,
@@ -80,6 +86,7 @@ fn Simulation.new(image: [Page], steps: [Step], settings: Settings) -> Simulatio
   Simulation {
     source: Source(image, timeout: round_trip, lookahead: settings.lookahead),
     destination: Destination(moved, timeout: round_trip + settings.page_interval),
+    upcoming_crashes: Deque.of(settings.crashes.sorted_by(crash => crash.at)),
     transfers: Channel(settings.conditions, random.stream(settings.seed, 0)),
     notices: Channel(settings.conditions, random.stream(settings.seed, 1)),
     page_interval: settings.page_interval,
@@ -88,39 +95,58 @@ fn Simulation.new(image: [Page], steps: [Step], settings: Settings) -> Simulatio
 }
 
 fn Simulation.run_tick(edit self, edit log: List<Event>) {
-  if @is_moving() { @update_connection(edit log) }
-  @run_destination(edit log)
-  @run_source(edit log)
+  @apply_crashes(edit log)
+  @update_connection(edit log)
+  if not @crashed.has(:destination) { @run_destination(edit log) }
+  if not @crashed.has(:source) { @run_source(edit log) }
 }
 
-fn Simulation.is_moving(self) -> Bool { not @source.has_released() }
+fn Simulation.is_moving(self) -> Bool { @crashed.is_empty() and not @source.has_released() }
+
+fn Simulation.can_send(self) -> Bool { @crashed.is_empty() and @is_connected }
+
+fn Simulation.apply_crashes(edit self, edit log: List<Event>) {
+  while @upcoming_crashes.first() is some(crash) and crash.at <= @now {
+    @crashed.push(crash.host)
+    log.push(:crashed(crash.host))
+    match crash.host {
+      :source => @notices.lose_all()
+      :destination => @transfers.lose_all()
+    }
+
+    @upcoming_crashes.pop_front()
+  }
+}
 
 fn Simulation.update_connection(edit self, edit log: List<Event>) {
   was_connected = @is_connected
   @is_connected = @schedule.advance_to(@now)
   if @is_connected == was_connected { return }
-  if @is_connected { return log.push(:resumed) }
+  if @is_moving() {
+    log.push(if @is_connected { :resumed } else { :paused })
+  }
+
+  if @is_connected { return }
   @transfers.lose_all()
   @notices.lose_all()
   @source.lose_connection()
   @destination.lose_connection()
-  log.push(:paused)
 }
 
 fn Simulation.run_destination(edit self, edit log: List<Event>) {
   while @transfers.receive(@now) is some(transfer) {
     reply = @destination.receive(transfer, edit log)
-    @notices.send(reply, @now)
+    if @can_send() { @notices.send(reply, @now) }
   }
 
   @destination.run(@now, edit log)
-  if not @is_connected { return }
+  if not @can_send() { return }
   while @destination.send(@now, edit log) is some(notice) { @notices.send(notice, @now) }
 }
 
 fn Simulation.run_source(edit self, edit log: List<Event>) {
   while @notices.receive(@now) is some(notice) { @source.receive(notice, edit log) }
-  if not @is_connected { return }
+  if not @can_send() { return }
   @source.expire(@now, edit log)
   if @now >= @link_free_at and @source.send(@now, edit log) is some(transfer) {
     @transfers.send(transfer, @now)
@@ -130,12 +156,15 @@ fn Simulation.run_source(edit self, edit log: List<Event>) {
 
 // Returns the next tick at which anything can happen, or none if the run is over.
 fn Simulation.next_tick(self) -> Tick? {
+  state = @destination.machine.state
+  if state is :finished and @source.has_released() { return none }
   earliest([
-    if @destination.machine.state is :ready_at(tick) { tick } else { none },
+    if state is :ready_at(tick) and not @crashed.has(:destination) { tick } else { none },
     @transfers.next_arrival(),
     @notices.next_arrival(),
-    if @is_connected { @next_send() } else { none },
-    if @is_moving() { @schedule.next_change(@now) } else { none },
+    if @can_send() { @next_send() } else { none },
+    @schedule.next_change(@now),
+    @upcoming_crashes.first()?.at,
   ])
 }
 

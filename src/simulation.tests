@@ -69,6 +69,38 @@ test "a break after the move pauses nothing" {
   expect play("pages 1\ncompute 100", broken(50, 5)).ticks_of(:paused) == []
 }
 
+fn crashing(host: Host, at: Tick, settings: Settings = good_link) -> Settings {
+  Settings { ..settings, crashes: [Crash { host, at }] }
+}
+
+test "after the source crashes, the machine runs on the pages that were sent" {
+  outcome = play("pages 9\nread 2 0\nread 3 0\nread 0 0", crashing(:source, 3))
+  expect outcome.end.destination.machine.reads == [200]
+  expect outcome.end.destination.machine.state == :stalled(3)
+}
+
+test "after the destination crashes, the machine stops and the source keeps its memory" {
+  outcome = play("pages 9\nread 0 1\nread 0 2", crashing(:destination, 6))
+  expect outcome.end.destination.machine.reads == [1]
+  expect outcome.end.source.pages == memory.initial(9)
+}
+
+test "a move doesn't resume if a host crashed during the break" {
+  outcome = play("pages 9\nread 8 0", crashing(each(Host.all), 4, broken(2, 10)))
+  expect outcome.history.last() is some((4, :crashed(_)))
+}
+
+test "a break still loses what a crashed host had sent" {
+  outcome = play("pages 3", crashing(:source, 3, broken(6, 1)))
+  expect outcome.end.destination.machine.pages.missing_count == 2
+}
+
+test "a crash doesn't happen once the trace and the move have finished" {
+  host = each(Host.all)
+  expect play("pages 1\ncompute 20", crashing(host, 20)).end.crashed == [host]
+  expect play("pages 1\ncompute 20", crashing(host, 21)).end.crashed == []
+}
+
 // Counts the stalls in 100 rounds of scans that take turns, each given as a start and a stride.
 fn stalls_in_scans(scans: [(Int, Int)], lookahead: Lookahead) -> Int {
   var input = "pages 10000\n"
