@@ -19,6 +19,7 @@ test "the report shows stalls and pages sent" with scenarios {
       Late copies  0 ignored
       Pauses       0
       Crashes      none
+      Recovery     not needed
       """)
   })
 }
@@ -33,6 +34,7 @@ test "outages that overlap make one pause" with scenarios {
       Late copies  5 ignored
       Pauses       2 (60 ticks in all, longest 50)
       Crashes      none
+      Recovery     not needed
       """)
   })
 }
@@ -47,7 +49,36 @@ test "the report shows where a crash stopped the machine" with scenarios {
       Late copies  0 ignored
       Pauses       0
       Crashes      source at tick 12
+      Recovery     impossible: 88 pages never arrived
       """)
+  })
+}
+
+// The pages go at ticks 0 and 1, the write is at tick 8, and the source releases at tick 11.
+fn verdict_after(crashes: Str) -> Text {
+  report = run_command(crashes, input: "pages 2\ncompute 8\nwrite 0 0 7\ncompute 9").stdout
+  (report.cut_text("Recovery").1 else panic("no verdict in {report}")).trim()
+}
+
+test "the verdict changes at the tick that decides it" with scenarios {
+  cases = [
+    ("--crash-source 1", "impossible: 1 page never arrived"),
+    ("--crash-source 2", "possible: the destination has every page, and carries on"),
+    ("--crash-destination 0", "possible: the source has every page, and none has changed"),
+    ("--crash-destination 6", "possible: the source has every page, and none has changed"),
+    // The last confirmation is on its way by now, unless an outage loses it.
+    ("--crash-destination 7", "impossible: the source has released its memory"),
+    (
+      "--crash-destination 8 --outage 10 1",
+      "possible: the source has every page, and none has changed",
+    ),
+    ("--crash-destination 9 --outage 10 1", "impossible: 1 page had changed at the destination"),
+    ("--crash-destination 0 --crash-source 5000", "impossible: both hosts crashed"),
+    ("--crash-destination 5000", "not needed"),
+  ]
+
+  with_tool(() => {
+    for (crashes, verdict) in cases { expect verdict_after(crashes) == verdict }
   })
 }
 

@@ -1,6 +1,7 @@
 // Adds up a move's events, and words the report.
 import unicode
 import ./events { Event, Reason, Tick }
+import ./recovery
 import ./simulation { Crash, Simulation }
 
 // Waits of one kind, which never overlap. The numbers are for those that have ended.
@@ -66,6 +67,7 @@ pub fn Tally.report(self, end: Simulation) -> Text {
     ["Late copies", "{@late_copies.with_commas()} ignored"],
     ["Pauses", @pauses.summary()],
     ["Crashes", @crash_summary()],
+    ["Recovery", recovery.judge(end).description()],
   ]
 
   unicode.format_table(rows, [])

@@ -1,4 +1,5 @@
 import ./memory { Address, WordNumber }
+import ./recovery
 
 const good_link = Settings { conditions: Conditions { latency: 5 } }
 
@@ -220,9 +221,37 @@ test "a move finishes even if nearly every message is lost" {
   expect outcome.end.destination.machine.reads == [101] and outcome.end.source.has_released()
 }
 
-test "skipping idle ticks changes nothing" (move: SmallMove) {
-  outcome = outcome_of(small_machine, move.steps(), move.settings())
-  var slow = Simulation(memory.initial(small_machine), move.steps(), move.settings())
+test "recovery is possible exactly if the survivor has the whole machine" (
+  move: SmallMove,
+  host: Host,
+  at: u8,
+) {
+  outcome = outcome_of(small_machine, move.steps(), crashing(host, at, move.settings()))
+  happened = outcome.history.map(((_, event)) => event)
+  is_whole = match host {
+    :source => happened.count(event => event is :installed(_)) == small_machine
+    :destination => not happened.any(event => event is :released | :ran(:write(_, _)))
+  }
+
+  match recovery.judge(outcome.end) {
+    :not_needed => expect not happened.has(:crashed(host))
+    :possible(survivor) => expect is_whole and survivor != host
+    :impossible(_) => expect not is_whole
+  }
+
+  reads = outcome.end.destination.machine.reads
+  expect reads == reads_without_a_move(move.steps())[..reads.size]
+}
+
+test "skipping idle ticks changes nothing" (move: SmallMove, crash: (Host, u8)?) {
+  settings = if crash is some((host, at)) {
+    crashing(host, at, move.settings())
+  } else {
+    move.settings()
+  }
+
+  outcome = outcome_of(small_machine, move.steps(), settings)
+  var slow = Simulation(memory.initial(small_machine), move.steps(), settings)
   var history = List<(Tick, Event)>()
   for tick in 0..=outcome.end.now {
     var log = List<Event>()
