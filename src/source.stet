@@ -115,7 +115,9 @@ pub fn Source.send(edit self, now: Tick, edit log: List<Event>) -> Transfer? {
 }
 
 fn Source.choose(edit self) -> (PageNumber, Reason)? {
-  if @demands.first_where(page => @statuses[page] is :waiting) is some(demanded) {
+  // The machine waits for one page at a time, so an older demand has most likely been met, and only
+  // its confirmation was lost.
+  if @demands.last_where(page => @statuses[page] is :waiting) is some(demanded) {
     return (demanded, :demanded)
   }
 

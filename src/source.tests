@@ -20,10 +20,10 @@ fn Source.drain(edit self, now: Tick) -> List<PageNumber> {
   sent
 }
 
-test "demanded pages go first, oldest first, and each page goes once" {
+test "demanded pages go first, newest first, and each page goes once" {
   var source = source_of(5)
   _ = source.hear([:demand(4), :demand(2), :demand(4)])
-  expect source.drain(0) == [4, 2, 0, 1, 3]
+  expect source.drain(0) == [2, 4, 0, 1, 3]
 }
 
 test "a demanded page goes ahead of those that were predicted earlier" {
