@@ -2,6 +2,7 @@
 import cli
 import io
 import system
+import ./machine { Machine }
 import ./memory
 import ./network { Conditions, Percent, TicksOrZero }
 import ./outages { Outage, ScheduledTick }
@@ -68,9 +69,16 @@ fn print_move(options: Options, given: Trace) {
   })
 
   if options.reads {
-    for value in end.destination.machine.reads { Console.print("{value}") }
+    print_reads(end.destination.machine)
   } else {
     Console.print(tally.report(end).trim_end())
+  }
+}
+
+fn print_reads(moved: Machine) {
+  for value in moved.reads { Console.print("{value}") }
+  if moved.steps_done < moved.steps.size {
+    Log.line("postcopy: a crash stopped the trace before step {moved.steps_done + 1}")
   }
 }
 

@@ -89,6 +89,15 @@ test "the reads don't depend on the link" with scenarios {
   })
 }
 
+test "a list of reads says when a crash cut it short" with scenarios {
+  with_tool(() => {
+    expect run_command("small --reads --crash-source 12") == CommandResult {
+      stdout: "9901\n",
+      stderr: "postcopy: a crash stopped the trace before step 2\n",
+    }
+  })
+}
+
 test "the log shows each event" with scenarios {
   with_tool(() => {
     expect run_command("--log --reads --latency 1", input: "pages 3\nread 2 4") == printed("""
