@@ -64,8 +64,11 @@ pub fn run(
   claim result.destination.machine.reads
     == unmoved.reads(image, steps, result.destination.machine.steps_done)
 
-  // The source has all of its memory for as long as the destination lacks any.
+  // However the run ends, the source has all of its memory if the destination lacks any.
   claim result.source.pages == image or result.destination.machine.pages.missing_count == 0
+
+  // The verdict on recovery is stated against these, so they have to be the ones that were given.
+  claim result.destination.machine.image == image and result.destination.machine.steps == steps
 
   var simulation = Simulation(image, steps, settings), log = List<Event>()
   loop {
