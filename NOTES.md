@@ -16,3 +16,20 @@
 4. The source keeps everything until all pages are confirmed.
 5. A broken connection only pauses the move. Unless a host crashes, the move and the trace finish.
 6. The report never calls a machine recoverable when some of its memory is gone.
+
+## Other rules
+- The machine is already at the destination at tick 0. Moving its processor state isn't simulated.
+- The move finishes when the source has every confirmation, and releases its memory. If the
+  destination has crashed by then, or crashes later in the trace, the machine is lost.
+- A crashed host never comes back. What it had sent still arrives, and nothing more is sent. After
+  the source crashes, the machine runs on until it needs a page that never came.
+- A crash doesn't happen if both the trace and the move have finished before its tick.
+- An outage loses every message in flight, and both hosts learn of it at once. The machine keeps
+  running on the pages that it has. Outages that overlap or touch make one pause.
+- A page that's demanded while it's in flight isn't sent again until that copy times out. Of several
+  demanded pages, the newest demand goes first. Jitter can still reorder pages on the way.
+- Only pages use up the link. Demands, confirmations and hints take its latency, but no turn.
+- "Pages sent" counts every copy that the source sent. A copy is "predicted" if it's within the
+  lookahead of a recent run or of the page last touched, and otherwise "demanded" or "background".
+- Prediction looks at the last 16 pages that the machine touched for the first time.
+- A stall or a pause that a crash leaves open is reported as one that never ended, with no length.
