@@ -1,7 +1,7 @@
 // Chooses the next page to copy when none is demanded. It tries the pages ahead of each recent run,
 // and then spreads out from the page that the machine touched last.
 import bitset { BitSet }
-import sorted { SortedSet }
+import sorted { SortedMap }
 import ./events { Reason }
 import ./memory { PageNumber }
 import ./patterns { Pattern }
@@ -11,30 +11,52 @@ import ./patterns { Pattern }
 pub type Lookahead = Int where 0 <= it <= 4096
 
 pub type Planner {
-  // Both sets have the pages that are waiting to be sent. The first is much quicker to test.
-  waiting: BitSet,
-  ordered: SortedSet<Int>,
+  // Both have the pages that are waiting to be sent. The first is much quicker to test.
+  pub readonly waiting: BitSet,
+  ordered: SortedMap<Int, ()>,  // not a SortedSet, which proofs know nothing about
   lookahead: Lookahead,
   pattern: Pattern? = none,
   guesses: Int = 0,  // how many pages ahead of this pattern's runs have been tried
 }
+  claim @ordered.is_valid()
+  claim every page: Int { @ordered.has(page) == @waiting.has(page) }
 
 pub fn Planner.new(page_count: Size, lookahead: Lookahead) -> Planner {
-  var planner = Planner { waiting: BitSet(), ordered: SortedSet(), lookahead }
-  for page in 0..page_count { planner.add(page) }
+  claim every page: Int { result.waiting.has(page) == (0 <= page < page_count) }
+
+  var planner = Planner { waiting: BitSet(), ordered: SortedMap(), lookahead }
+  for page in 0..page_count {
+    invariant every other: Int { planner.waiting.has(other) == (0 <= other < page) }
+
+    planner.add(page)
+  }
+
   planner
 }
 
 pub fn Planner.add(edit self, page: PageNumber) {
+  claim every other: Int {
+    @waiting.has(other) == (other == page or (old @waiting).has(other))
+  }
+
   @waiting.add(page)
-  _ = @ordered.add(page)
+  _ = @ordered.put(page, ())
 }
 
 pub fn Planner.remove(edit self, page: PageNumber) {
+  claim every other: Int {
+    @waiting.has(other) == (other != page and (old @waiting).has(other))
+  }
+
   if @waiting.remove(page) { _ = @ordered.remove(page) }
 }
 
-pub fn Planner.is_empty(self) -> Bool { @ordered.is_empty() }
+pub fn Planner.is_empty(self) -> Bool {
+  claim result == every page: Int { not @waiting.has(page) }
+
+  prove if @ordered.entries().first() is some(entry) { @waiting.has(entry.key) }
+  @ordered.is_empty()
+}
 
 // Ignores a pattern that a newer one overtook on the way.
 pub fn Planner.follow(edit self, pattern: Pattern) {
@@ -46,6 +68,12 @@ pub fn Planner.follow(edit self, pattern: Pattern) {
 
 // Returns a waiting page, for the caller to send and remove.
 pub fn Planner.propose(edit self) -> (PageNumber, Reason)? {
+  claim identical(@waiting, old @waiting)
+  claim if result is some((proposed, reason)) { @waiting.has(proposed) and reason is not :demanded }
+  claim if result is none {
+    every page: Int { not @waiting.has(page) }
+  }
+
   if @next_along_runs() is some(ahead) { return (ahead, :predicted) }
   latest = @pattern?.latest else return (try @nearest(0), :background)
   page = try @nearest(latest)
@@ -67,8 +95,13 @@ fn Planner.next_along_runs(edit self) -> PageNumber? {
 
 // On a tie, the higher page wins, since programs more often go up.
 fn Planner.nearest(self, center: PageNumber) -> PageNumber? {
-  above = @ordered.iter().at_least(center).first()
-  below = @ordered.iter().less_than(center).descending().first()
+  claim if result is some(found) { @waiting.has(found) }
+  claim if result is none {
+    every other: Int { not @waiting.has(other) }
+  }
+
+  above = @ordered.iter().at_least(center).first()?.key
+  below = @ordered.iter().less_than(center).descending().first()?.key
   if above is some(high) and below is some(low) and center - low < high - center { return low }
   page = try (above else below)
   page

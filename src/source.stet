@@ -13,13 +13,23 @@ pub type Source {
   pub readonly statuses: List<Status>,
   pub readonly unconfirmed_count: Size,
   pub readonly demands: List<PageNumber> = [],  // not yet confirmed, oldest first
-  planner: Planner,                             // has the waiting pages
-  timers: Deque<Timer> = Deque(),               // soonest first
+  planner: Planner,
+  timers: Deque<Timer> = Deque(),  // soonest first
   timeout: Int,
 }
   claim @unconfirmed_count == @statuses.count(status => status is not :confirmed)
   claim @unconfirmed_count == 0 or @pages.size == @statuses.size
   claim every page in @demands { page < @statuses.size }
+
+  // No page is forgotten. The planner has exactly the waiting ones, and each in flight has a timer.
+  claim every page: Int {
+    @planner.waiting.has(page) == (@statuses.get(page) == :waiting)
+  }
+  claim every page, status in @statuses {
+    if status is :in_flight {
+      any timer in @timers.items() { timer.page == page }
+    }
+  }
 
   // The source keeps everything until all pages are confirmed.
   claim every method {
@@ -74,14 +84,22 @@ fn Source.confirm(edit self, page: PageNumber, edit log: List<Event>) {
 pub fn Source.expire(edit self, now: Tick, edit log: List<Event>) {
   while @timers.first() is some(timer) and timer.due <= now {
     page = timer.page
-    @timers.pop_front()
     if @requeue(page) { log.push(:timed_out(page)) }
+    @timers.pop_front()
   }
 }
 
 // The source can't know which of the pages in flight got through, so it will send them all again.
 pub fn Source.lose_connection(edit self) {
-  while @timers.pop_front() is some(timer) { _ = @requeue(timer.page) }
+  claim @statuses.size == old @statuses.size
+  claim every page, status in old @statuses {
+    @statuses[page] == if status is :confirmed { Status.confirmed } else { Status.waiting }
+  }
+
+  while @timers.first() is some(timer) {
+    _ = @requeue(timer.page)
+    @timers.pop_front()
+  }
 }
 
 // Returns false if the page has been confirmed meanwhile.
@@ -94,7 +112,11 @@ fn Source.requeue(edit self, page: PageNumber) -> Bool {
 
 pub fn Source.next_timeout(self) -> Tick? { @timers.first()?.due }
 
-pub fn Source.has_page_to_send(self) -> Bool { not @planner.is_empty() }
+pub fn Source.has_page_to_send(self) -> Bool {
+  claim result == @statuses.has(:waiting)
+
+  not @planner.is_empty()
+}
 
 // Call this only when the link is free. The choice is then as late as it can be, and there's never
 // a queue of background pages for a demanded one to wait behind.
@@ -103,6 +125,10 @@ pub fn Source.send(edit self, now: Tick, edit log: List<Event>) -> Transfer? {
   claim every page in old @demands {
     if (old @statuses)[page] is :waiting { result is some(sent) and @demands.has(sent.page) }
   }
+
+  // The link is never left idle while a page is waiting, and only a waiting page is sent.
+  claim (result is not none) == (old @statuses).has(:waiting)
+  claim if result is some(sent) { (old @statuses).get(sent.page) == :waiting }
 
   claim if result is some(sent) { (old @pages).get(sent.page) == sent.contents }
 
@@ -121,7 +147,5 @@ fn Source.choose(edit self) -> (PageNumber, Reason)? {
     return (demanded, :demanded)
   }
 
-  (page, reason) = try @planner.propose()
-  if @statuses[page] is not :waiting { panic("the planner has only waiting pages") }
-  (page, reason)
+  @planner.propose()
 }
