@@ -8,7 +8,7 @@ pub data Outage { start: ScheduledTick, length: Ticks }
 
 pub type Schedule {
   upcoming: List<Outage>,  // soonest last
-  broken_until: Tick = 0,
+  pub readonly broken_until: Tick = 0,
 }
 
 // The outages may overlap, and be in any order.

@@ -64,6 +64,14 @@ pub fn run(
   claim result.destination.machine.reads
     == unmoved.reads(image, steps, result.destination.machine.steps_done)
 
+  // Unless a host crashes, a run only ends once the whole trace has run and every page has moved.
+  claim if settings.crashes.is_empty() { result.crashed.is_empty() }
+  claim if result.crashed.is_empty() {
+    result.destination.machine.steps_done == steps.size
+      and result.destination.machine.pages.missing_count == 0
+      and result.source.has_released()
+  }
+
   // However the run ends, the source has all of its memory if the destination lacks any.
   claim result.source.pages == image or result.destination.machine.pages.missing_count == 0
 
@@ -74,6 +82,9 @@ pub fn run(
   loop {
     invariant simulation.destination.machine.image == image
     invariant simulation.destination.machine.steps == steps
+    invariant if settings.crashes.is_empty() {
+      simulation.crashed.is_empty() and simulation.upcoming_crashes.is_empty()
+    }
 
     simulation.run_tick(edit log)
     for event in log { observe(simulation.now, event) }
@@ -98,6 +109,8 @@ fn Simulation.new(image: [Page], steps: [Step], settings: Settings) -> Simulatio
 }
 
 fn Simulation.run_tick(edit self, edit log: List<Event>) {
+  claim @is_connected == (@now >= @schedule.broken_until)
+
   @apply_crashes(edit log)
   @update_connection(edit log)
   if not @crashed.has(:destination) { @run_destination(edit log) }
@@ -159,6 +172,13 @@ fn Simulation.run_source(edit self, edit log: List<Event>) {
 
 // Returns the next tick at which anything can happen, or none if the run is over.
 fn Simulation.next_tick(self) -> Tick? {
+  proved require @is_connected == (@now >= @schedule.broken_until)
+
+  // The hosts never both wait for something that isn't coming.
+  claim if result is none and @crashed.is_empty() {
+    @destination.machine.state is :finished and @source.has_released()
+  }
+
   state = @destination.machine.state
   if state is :finished and @source.has_released() { return none }
   earliest([
@@ -179,4 +199,8 @@ fn Simulation.next_send(self) -> Tick? {
   ])
 }
 
-fn earliest(ticks: [Tick?]) -> Tick? { ticks.filter_map(tick => tick).min() }
+fn earliest(ticks: [Tick?]) -> Tick? {
+  claim (result is none) == every tick in ticks { tick is none }
+
+  ticks.filter_map(tick => tick).min()
+}

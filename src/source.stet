@@ -36,6 +36,13 @@ pub type Source {
     @pages == old @pages or every status in @statuses { status is :confirmed }
   }
 
+  // Only a confirmation confirms a page, and nothing undoes that.
+  claim every method except [receive, confirm] {
+    @statuses.size == old @statuses.size and every page, status in @statuses {
+      (status is :confirmed) == ((old @statuses)[page] is :confirmed)
+    }
+  }
+
   // A demand is remembered until its page is confirmed.
   claim every method {
     every page in old @demands { @demands.has(page) or @statuses.get(page) == :confirmed }
@@ -53,10 +60,20 @@ pub fn Source.new(take pages: List<Page>, timeout: Int, lookahead: Lookahead) ->
   }
 }
 
-pub fn Source.has_released(self) -> Bool { @unconfirmed_count == 0 }
+pub fn Source.has_released(self) -> Bool {
+  claim result == every status in @statuses { status is :confirmed }
+
+  @unconfirmed_count == 0
+}
 
 pub fn Source.receive(edit self, notice: Notice, edit log: List<Event>) {
   claim if notice is :demand(page) { @demands.has(page) or @statuses.get(page) == :confirmed }
+  claim @statuses
+    == if notice is :confirm(page) {
+      (old @statuses).with_item_at(page, :confirmed)
+    } else {
+      old @statuses
+    }
 
   match notice {
     // A demand often crosses its page on the way, so one that's in flight isn't sent again at once.
@@ -110,7 +127,11 @@ fn Source.requeue(edit self, page: PageNumber) -> Bool {
   true
 }
 
-pub fn Source.next_timeout(self) -> Tick? { @timers.first()?.due }
+pub fn Source.next_timeout(self) -> Tick? {
+  claim if @statuses.has(:in_flight) { result is not none }
+
+  @timers.first()?.due
+}
 
 pub fn Source.has_page_to_send(self) -> Bool {
   claim result == @statuses.has(:waiting)
