@@ -59,6 +59,12 @@ pub fn Destination.lose_connection(edit self) {
 
 // Returns the next notice that's due.
 pub fn Destination.send(edit self, now: Tick, edit log: List<Event>) -> Notice? {
+  // Only the page that the machine is waiting for is demanded, and it is whenever that's due.
+  claim if result is some(:demand(page)) { @machine.state == :stalled(page) }
+  claim if @machine.state is :stalled(page) and not (old self).has_just_demanded(page, now) {
+    result == :demand(page)
+  }
+
   if @machine.state is :stalled(page) and @next_demand(now) == now {
     @last_demand = Demand { page, repeat_at: now + @timeout }
     log.push(:demanded(page))
@@ -68,6 +74,10 @@ pub fn Destination.send(edit self, now: Tick, edit log: List<Event>) -> Notice? 
   if @is_pattern_sent { return none }
   @is_pattern_sent = true
   :hint(try @pattern)
+}
+
+spec fn Destination.has_just_demanded(self, page: PageNumber, now: Tick) -> Bool {
+  @last_demand is some(last) and last.page == page and now < last.repeat_at
 }
 
 // Returns the first tick, from now on, at which a demand is due.

@@ -14,6 +14,7 @@ pub type Machine {
   pub readonly steps_done: Size = 0,
   pub readonly reads: List<Int> = [],
   pub readonly state: State = :ready_at(0),
+  pub readonly stalls: ProofOnly<List<PageNumber>> = proof_only([]),  // the page of each so far
 }
   // Every read returns what it would have without the move.
   claim @reads == unmoved.reads(@image, @steps, @steps_done)
@@ -33,6 +34,16 @@ pub type Machine {
   claim @steps_done <= @steps.size
   claim if @state is :finished { @steps_done == @steps.size }
 
+  // The machine only stalls on the page that its next step needs, and only if that's missing.
+  claim if @state is :stalled(page) {
+    @stalls.has(page) and @steps.get(@steps_done) is some(step) and step.page() == page
+  }
+
+  claim every method {
+    @stalls == old @stalls
+      or (@state is :stalled(page) and not @pages.has(page) and @stalls == old @stalls + [page])
+  }
+
 // Whether the slot has the expected word if it's here, and the original has it unless it's changed.
 spec fn is_current(slot: Slot, original: Page, address: Address, expected: Int) -> Bool {
   match slot {
@@ -48,6 +59,7 @@ pub fn Machine.new(
   image: ProofOnly<List<Page>>,
 ) -> Machine {
   proved require image.size == page_count
+  claim result.stalls.is_empty()
 
   Machine { steps, pages: PageTable(page_count), image }
 }
@@ -96,7 +108,11 @@ pub fn Machine.latest_page(self) -> PageNumber? {
 }
 
 fn Machine.stall(edit self, page: PageNumber, edit log: List<Event>) {
+  proved require @steps.get(@steps_done) is some(step) and step.page() == page
+  proved require not @pages.has(page)
+
   @state = :stalled(page)
+  @stalls = proof_only(@stalls + [page])
   log.push(:stalled(page))
 }
 

@@ -53,6 +53,13 @@ pub type Simulation {
     if status is :confirmed { @destination.machine.pages.has(page) }
   }
 
+  // A page only counts as demanded if the machine has stalled on it.
+  claim every packet in @notices.packets.items() {
+    if packet.message is :demand(page) { @destination.machine.stalls.has(page) }
+  }
+
+  claim every page in @source.demands { @destination.machine.stalls.has(page) }
+
 // Moves a machine whose memory is `image` while it runs the steps, and returns the final state.
 pub fn run(
   image: [Page],

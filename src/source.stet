@@ -36,7 +36,8 @@ pub type Source {
     @pages == old @pages or every status in @statuses { status is :confirmed }
   }
 
-  // Only a confirmation confirms a page, and nothing undoes that.
+  // Only a notice can demand a page or confirm one.
+  claim every method except [receive, confirm] { @demands == old @demands }
   claim every method except [receive, confirm] {
     @statuses.size == old @statuses.size and every page, status in @statuses {
       (status is :confirmed) == ((old @statuses)[page] is :confirmed)
@@ -50,6 +51,8 @@ pub type Source {
 
 // `timeout` is how long to wait for a page's confirmation before sending it again.
 pub fn Source.new(take pages: List<Page>, timeout: Int, lookahead: Lookahead) -> Source {
+  claim result.demands.is_empty()
+
   page_count = pages.size
   Source {
     pages,
@@ -68,6 +71,7 @@ pub fn Source.has_released(self) -> Bool {
 
 pub fn Source.receive(edit self, notice: Notice, edit log: List<Event>) {
   claim if notice is :demand(page) { @demands.has(page) or @statuses.get(page) == :confirmed }
+  claim every page in @demands { (old @demands).has(page) or notice == :demand(page) }
   claim @statuses
     == if notice is :confirm(page) {
       (old @statuses).with_item_at(page, :confirmed)
@@ -144,7 +148,7 @@ pub fn Source.has_page_to_send(self) -> Bool {
 pub fn Source.send(edit self, now: Tick, edit log: List<Event>) -> Transfer? {
   // While a demanded page is waiting, a demanded page is what's sent.
   claim every page in old @demands {
-    if (old @statuses)[page] is :waiting { result is some(sent) and @demands.has(sent.page) }
+    if (old @statuses)[page] is :waiting { result is some(sent) and (old @demands).has(sent.page) }
   }
 
   // The link is never left idle while a page is waiting, and only a waiting page is sent.
