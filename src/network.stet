@@ -26,6 +26,7 @@ pub type Channel<M> {
   rng: random.Rng,
   next_serial: Int = 0,
 }
+  claim is_heap(@packets.items(), arrives_before)
 
 pub fn Channel.new<M>(conditions: Conditions, take rng: random.Rng) -> Channel<M> {
   Channel { packets: Heap(), conditions, rng }
@@ -52,6 +53,15 @@ fn Channel.launch<M>(edit self, take message: M, now: Tick) {
 
 // Returns the next message that has arrived by this tick.
 pub fn Channel.receive<M>(edit self, now: Tick) -> M? {
+  // No message that has arrived is held back or dropped.
+  claim every packet in (old @packets).items() {
+    if result is some(message) {
+      identical(packet.message, message) or any kept in @packets.items() { identical(kept, packet) }
+    } else {
+      packet.arrival > now
+    }
+  }
+
   if (try @next_arrival()) > now { return none }
   packet = try @packets.pop(arrives_before)
   take packet.message

@@ -168,12 +168,40 @@ fn Simulation.run_destination(edit self, edit log: List<Event>) {
 }
 
 fn Simulation.run_source(edit self, edit log: List<Event>) {
-  while @notices.receive(@now) is some(notice) { @source.receive(notice, edit log) }
+  // The source hears every demand that has arrived.
+  claim every packet in (old @notices).packets.items() {
+    if packet.arrival <= @now and packet.message is :demand(page) { @source.has_heard_demand(page) }
+  }
+
+  // If a demanded page is left waiting, nothing but a demanded page went onto the link.
+  claim if any page in @source.demands { @source.statuses[page] is :waiting } {
+    every packet in @transfers.packets.items() {
+      (old @transfers).packets.items().has(packet) or @source.demands.has(packet.message.page)
+    }
+  }
+
+  @deliver_notices(edit log)
   if not @can_send() { return }
   @source.expire(@now, edit log)
   if @now >= @link_free_at and @source.send(@now, edit log) is some(transfer) {
     @transfers.send(transfer, @now)
     @link_free_at = @now + @page_interval
+  }
+}
+
+fn Simulation.deliver_notices(edit self, edit log: List<Event>) {
+  claim every packet in (old @notices).packets.items() {
+    if packet.arrival <= @now and packet.message is :demand(page) { @source.has_heard_demand(page) }
+  }
+
+  while @notices.receive(@now) is some(notice) {
+    invariant every packet in (old @notices).packets.items() {
+      if packet.message is :demand(page) {
+        @source.has_heard_demand(page) or @notices.packets.items().has(packet)
+      }
+    }
+
+    @source.receive(notice, edit log)
   }
 }
 

@@ -46,7 +46,7 @@ pub type Source {
 
   // A demand is remembered until its page is confirmed.
   claim every method {
-    every page in old @demands { @demands.has(page) or @statuses.get(page) == :confirmed }
+    every page in old @demands { @has_heard_demand(page) }
   }
 
 // `timeout` is how long to wait for a page's confirmation before sending it again.
@@ -69,8 +69,13 @@ pub fn Source.has_released(self) -> Bool {
   @unconfirmed_count == 0
 }
 
+// Whether a demand for the page is on record, or no longer needs to be.
+pub spec fn Source.has_heard_demand(self, page: PageNumber) -> Bool {
+  @demands.has(page) or @statuses.get(page) == :confirmed
+}
+
 pub fn Source.receive(edit self, notice: Notice, edit log: List<Event>) {
-  claim if notice is :demand(page) { @demands.has(page) or @statuses.get(page) == :confirmed }
+  claim if notice is :demand(page) { @has_heard_demand(page) }
   claim every page in @demands { (old @demands).has(page) or notice == :demand(page) }
   claim @statuses
     == if notice is :confirm(page) {
