@@ -31,6 +31,11 @@ pub type Machine {
     }
   }
 
+  // A page is marked as changed exactly if the machine has written to it.
+  claim every page, slot in @pages.slots {
+    (slot is :changed(_)) == unmoved.has_written(@steps, @steps_done, page)
+  }
+
   claim @steps_done <= @steps.size
   claim if @state is :finished { @steps_done == @steps.size }
 

@@ -17,6 +17,13 @@ pub fn judge(end: Simulation) -> Verdict {
   // The machine is only called recoverable on a living host that has all of its current memory.
   claim if result is :possible(host) { not end.crashed.has(host) and has_every_word(end, host) }
 
+  // It's only called lost if neither host could run it, and the reason that's given is true.
+  claim if result is :impossible(loss) {
+    not can_run_on(end, :source) and not can_run_on(end, :destination) and is_true(loss, end)
+  }
+
+  claim if result is :possible(host) { can_run_on(end, host) }
+
   pages = end.destination.machine.pages
   if end.crashed.has(:destination) {
     if end.crashed.has(:source) { return :impossible(:both_hosts) }
@@ -29,6 +36,39 @@ pub fn judge(end: Simulation) -> Verdict {
   } else {
     :not_needed
   }
+}
+
+// The source's copy doesn't count after any write, even of a value that was already there.
+spec fn can_run_on(end: Simulation, host: Host) -> Bool {
+  not end.crashed.has(host) and match host {
+    :source => not end.source.pages.is_empty() and written_count(end) == 0
+    :destination => absent_count(end) == 0
+  }
+}
+
+spec fn is_true(loss: Loss, end: Simulation) -> Bool {
+  is_source_down = end.crashed.has(:source)
+  is_destination_down = end.crashed.has(:destination)
+  match loss {
+    :never_arrived(count) =>
+      is_source_down and not is_destination_down and count == absent_count(end)
+    :changed(count) =>
+      is_destination_down and not is_source_down and count == written_count(end) and count > 0
+    :released => is_destination_down and not is_source_down and end.source.pages.is_empty()
+    :both_hosts => is_source_down and is_destination_down
+  }
+}
+
+// How many pages the trace has written to so far.
+spec fn written_count(end: Simulation) -> Int {
+  machine = end.destination.machine
+  range_list(0, machine.image.size)
+    .count(page => unmoved.has_written(machine.steps, machine.steps_done, page))
+}
+
+// How many pages the destination lacks.
+spec fn absent_count(end: Simulation) -> Int {
+  end.destination.machine.pages.slots.count(slot => slot is :missing)
 }
 
 spec fn has_every_word(end: Simulation, host: Host) -> Bool {

@@ -18,7 +18,7 @@ pub type Source {
   timeout: Int,
 }
   claim @unconfirmed_count == @statuses.count(status => status is not :confirmed)
-  claim @unconfirmed_count == 0 or @pages.size == @statuses.size
+  claim @pages.size == if @unconfirmed_count == 0 { 0 } else { @statuses.size }
   claim every page in @demands { page < @statuses.size }
 
   // No page is forgotten. The planner has exactly the waiting ones, and each in flight has a timer.
