@@ -1,28 +1,12 @@
-import ./memory { Address, WordNumber }
+import ./memory { Address }
 import ./recovery
+import ./test_moves { Outcome, SmallMove, outcome_of, reads_without_a_move, small_machine }
 
 const good_link = Settings { conditions: Conditions { latency: 5 } }
-
-data Outcome { end: Simulation, history: List<(Tick, Event)> }
-
-fn outcome_of(page_count: Size, steps: [Step], settings: Settings) -> Outcome {
-  var history = List<(Tick, Event)>()
-  end = run(
-    memory.initial(page_count),
-    steps,
-    settings,
-    (tick, event) => history.push((tick, event)),
-  )
-  Outcome { end, history }
-}
 
 fn play(input: Str, settings: Settings) -> Outcome {
   parsed = traces.parse(input)
   outcome_of(parsed.page_count, parsed.steps, settings)
-}
-
-fn Outcome.ticks_of(self, wanted: Event) -> List<Tick> {
-  @history.filter_map(((tick, event)) => if event == wanted { tick } else { none })
 }
 
 test "a demanded page takes one round trip, however many others are waiting" {
@@ -123,72 +107,6 @@ test "scans that take turns are all predicted" {
   scans = [(5000, 1), (9000, -3), (6000, 20)]
   expect stalls_in_scans(scans, lookahead: 64) <= 12
   expect stalls_in_scans(scans, lookahead: 0) == 300
-}
-
-// Generated moves use few pages, so that steps often meet on the same word.
-const small_machine = 12
-
-type SmallPage = Int where 0 <= it < small_machine
-type Few = Int where 1 <= it <= 20
-type Chance = Int where 0 <= it <= 80
-type SmallStep = read(SmallPage, WordNumber) | write(SmallPage, WordNumber, Int) | compute(Few)
-
-data SmallMove {
-  small_steps: List<SmallStep>,
-  latency: Few,
-  jitter: Few?,
-  loss: Chance,
-  duplication: Chance,
-  page_interval: Few,
-  lookahead: Few?,
-  seed: Int,
-  outages: List<(u8, Few)>,
-}
-
-// The steps end by reading every word, so that no damage goes unseen.
-fn SmallMove.steps(self) -> List<Step> {
-  var steps = List<Step>()
-  for step in @small_steps {
-    steps.push(match step {
-      :read(page, word) => :read(Address { page, word })
-      :write(page, word, value) => :write(Address { page, word }, value)
-      :compute(ticks) => :compute(ticks)
-    })
-  }
-
-  for page in 0..small_machine {
-    for word in 0..memory.words_per_page { steps.push(:read(Address { page, word })) }
-  }
-
-  steps
-}
-
-fn SmallMove.settings(self) -> Settings {
-  Settings {
-    conditions: Conditions {
-      latency: @latency,
-      jitter: @jitter else 0,
-      loss: @loss,
-      duplication: @duplication,
-    },
-    page_interval: @page_interval,
-    lookahead: @lookahead else 0,
-    seed: @seed,
-    outages: @outages.map(((start, length)) => Outage { start, length }),
-  }
-}
-
-fn reads_without_a_move(steps: [Step]) -> List<Int> {
-  var written = Map<(Int, Int), Int>(), reads = List<Int>()
-  for step in steps {
-    match step {
-      :read(at) => reads.push(written.get((at.page, at.word)) else (at.page * 100 + at.word))
-      :write(at, value) => written[(at.page, at.word)] = value
-      :compute(_) => {}
-    }
-  }
-
-  reads
 }
 
 test "on any link, the move finishes and the reads are as without it" (move: SmallMove) {

@@ -1,0 +1,90 @@
+// Generated moves, and a way to run them, for the tests of several modules.
+import ./events { Event, Tick }
+import ./memory { Address, WordNumber }
+import ./network { Conditions }
+import ./outages { Outage }
+import ./simulation { Settings, Simulation }
+import ./traces { Step }
+
+pub data Outcome { end: Simulation, history: List<(Tick, Event)> }
+
+pub fn outcome_of(page_count: Size, steps: [Step], settings: Settings) -> Outcome {
+  var history = List<(Tick, Event)>()
+  end = simulation.run(
+    memory.initial(page_count),
+    steps,
+    settings,
+    (tick, event) => history.push((tick, event)),
+  )
+  Outcome { end, history }
+}
+
+pub fn Outcome.ticks_of(self, wanted: Event) -> List<Tick> {
+  @history.filter_map(((tick, event)) => if event == wanted { tick } else { none })
+}
+
+// Generated moves use few pages, so that steps often meet on the same word.
+pub const small_machine = 12
+
+pub type SmallPage = Int where 0 <= it < small_machine
+pub type Few = Int where 1 <= it <= 20
+pub type Chance = Int where 0 <= it <= 80
+pub type SmallStep = read(SmallPage, WordNumber) | write(SmallPage, WordNumber, Int) | compute(Few)
+
+pub data SmallMove {
+  small_steps: List<SmallStep>,
+  latency: Few,
+  jitter: Few?,
+  loss: Chance,
+  duplication: Chance,
+  page_interval: Few,
+  lookahead: Few?,
+  seed: Int,
+  outages: List<(u8, Few)>,
+}
+
+// The steps end by reading every word, so that no damage goes unseen.
+pub fn SmallMove.steps(self) -> List<Step> {
+  var steps = List<Step>()
+  for step in @small_steps {
+    steps.push(match step {
+      :read(page, word) => :read(Address { page, word })
+      :write(page, word, value) => :write(Address { page, word }, value)
+      :compute(ticks) => :compute(ticks)
+    })
+  }
+
+  for page in 0..small_machine {
+    for word in 0..memory.words_per_page { steps.push(:read(Address { page, word })) }
+  }
+
+  steps
+}
+
+pub fn SmallMove.settings(self) -> Settings {
+  Settings {
+    conditions: Conditions {
+      latency: @latency,
+      jitter: @jitter else 0,
+      loss: @loss,
+      duplication: @duplication,
+    },
+    page_interval: @page_interval,
+    lookahead: @lookahead else 0,
+    seed: @seed,
+    outages: @outages.map(((start, length)) => Outage { start, length }),
+  }
+}
+
+pub fn reads_without_a_move(steps: [Step]) -> List<Int> {
+  var written = Map<(Int, Int), Int>(), reads = List<Int>()
+  for step in steps {
+    match step {
+      :read(at) => reads.push(written.get((at.page, at.word)) else (at.page * 100 + at.word))
+      :write(at, value) => written[(at.page, at.word)] = value
+      :compute(_) => {}
+    }
+  }
+
+  reads
+}
