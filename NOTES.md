@@ -29,7 +29,8 @@
 - A page that's demanded while it's in flight isn't sent again until that copy times out. Of several
   demanded pages, the newest demand goes first. Jitter can still reorder pages on the way.
 - Only pages use up the link. Demands, confirmations and hints take its latency, but no turn.
-- "Pages sent" counts every copy that the source sent. A copy is "predicted" if it's within the
-  lookahead of a recent run or of the page last touched, and otherwise "demanded" or "background".
+- "Pages sent" counts every copy that the source sent. A copy is "demanded" if a demand for it has
+  reached the source. Otherwise it's "predicted" if it's within the lookahead of a recent run or of
+  the page last touched, and "background" if not. A predicted page that's lost is predicted again.
 - Prediction looks at the last 16 pages that the machine touched for the first time.
 - A stall or a pause that a crash leaves open is reported as one that never ended, with no length.

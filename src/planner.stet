@@ -4,7 +4,7 @@ import bitset { BitSet }
 import sorted { SortedMap }
 import ./events { Reason }
 import ./memory { PageNumber }
-import ./patterns { Pattern }
+import ./patterns { Pattern, Run }
 
 // How many pages ahead to predict. With 0, pages are copied in order. It's limited because each new
 // pattern costs a search of this length.
@@ -16,7 +16,8 @@ pub type Planner {
   ordered: SortedMap<Int, ()>,  // not a SortedSet, which proofs know nothing about
   lookahead: Lookahead,
   pattern: Pattern? = none,
-  guesses: Int = 0,  // how many pages ahead of this pattern's runs have been tried
+  guesses: Int = 0,             // how many pages ahead of this pattern's runs have been tried
+  retries: Heap<Int> = Heap(),  // the guesses among those whose page is waiting again
 }
   claim @ordered.is_valid()
   claim every page: Int { @ordered.has(page) == @waiting.has(page) }
@@ -41,6 +42,8 @@ pub fn Planner.add(edit self, page: PageNumber) {
 
   @waiting.add(page)
   _ = @ordered.put(page, ())
+
+  @guess_again(page)
 }
 
 pub fn Planner.remove(edit self, page: PageNumber) {
@@ -64,6 +67,7 @@ pub fn Planner.follow(edit self, pattern: Pattern) {
   if @pattern is some(current) and current.serial >= pattern.serial { return }
   @pattern = pattern
   @guesses = 0
+  @retries.clear()
 }
 
 // Returns a waiting page, for the caller to send and remove.
@@ -80,17 +84,38 @@ pub fn Planner.propose(edit self) -> (PageNumber, Reason)? {
   (page, if (page - latest).abs() <= @lookahead { :predicted } else { :background })
 }
 
-// Tries the first page ahead of every run, then the second, and so on.
+// Guesses are numbered from 0: the first page ahead of every run, then the second, and so on.
 fn Planner.next_along_runs(edit self) -> PageNumber? {
   some(pattern) = @pattern else return none
-  while @guesses < @lookahead * pattern.runs.size {
-    run = pattern.runs[@guesses % pattern.runs.size]
-    page = run.last + run.stride * (@guesses / pattern.runs.size + 1)
-    @guesses += 1
+  while not @retries.is_empty() or @guesses < @lookahead * pattern.runs.size {
+    guess = @retries.pop((a, b) => a < b) else replace(edit @guesses, @guesses + 1)
+    run = pattern.runs[guess % pattern.runs.size]
+    page = run.last + run.stride * (guess / pattern.runs.size + 1)
     if @waiting.has(page) { return page }
   }
 
   none
+}
+
+// A page that was guessed and then lost is tried again, without repeating the whole search.
+fn Planner.guess_again(edit self, page: PageNumber) {
+  some(pattern) = @pattern else return
+  for at, run in pattern.runs {
+    strides = strides_to(run, page) else continue
+    if not 1 <= strides <= @lookahead { continue }
+    guess = (strides - 1) * pattern.runs.size + at
+    if guess < @guesses { @retries.push(guess, (a, b) => a < b) }
+  }
+}
+
+// Returns none if the run never meets the page, in either direction.
+fn strides_to(run: Run, page: PageNumber) -> Int? {
+  distance = page - run.last
+  if run.stride == 0 {
+    return if distance == 0 { 1 } else { none }
+  }
+
+  if distance % run.stride == 0 { distance / run.stride } else { none }
 }
 
 // On a tie, the higher page wins, since programs more often go up.

@@ -26,6 +26,16 @@ test "pages beyond the lookahead aren't called predicted" {
   expect planner.drain() == [(2, :predicted), (1, :predicted), (0, :background)]
 }
 
+test "a predicted page that's lost is predicted again" {
+  var planner = Planner(100, lookahead: 1)
+  planner.remove(50)
+  planner.follow(Pattern { serial: 1, latest: 50, runs: [Run { last: 50, stride: 30 }] })
+  expect planner.drain()[0] == (80, :predicted)
+  planner.add(40)
+  planner.add(80)
+  expect planner.drain() == [(80, :predicted), (40, :background)]
+}
+
 test "an overtaken pattern is ignored" {
   var planner = Planner(3, lookahead: 4)
   planner.follow(Pattern { serial: 2, latest: 2, runs: [] })
@@ -48,4 +58,54 @@ test "whatever the pattern, each page is proposed once" (latest: u8, runs: List<
   })
 
   expect planner.order().map(page => Int(page)).sorted() == List.filled_by(256, page => Int(page))
+}
+
+const few_pages = 16
+
+type FewPage = Int where 0 <= it < few_pages
+type Stride = Int where -4 <= it <= 4
+type Action = propose | lose(FewPage) | follow(FewPage, List<(FewPage, Stride)>)
+
+// The plain rule: along the runs as far as the lookahead, and then the nearest page.
+fn best_choice(waiting: [Int], pattern: Pattern, lookahead: Int) -> (Int, Reason)? {
+  for distance in 1..=lookahead {
+    for run in pattern.runs {
+      ahead = run.last + run.stride * distance
+      if waiting.has(ahead) { return (ahead, :predicted) }
+    }
+  }
+
+  page = try waiting.min_by(other => ((other - pattern.latest).abs(), -other))
+  (page, if (page - pattern.latest).abs() <= lookahead { :predicted } else { :background })
+}
+
+test "the planner follows the plain rule, even for pages that are lost" (actions: List<Action>) {
+  var planner = Planner(few_pages, lookahead: 3), waiting = List.filled_by(few_pages, n => Int(n))
+  var pattern = Pattern { serial: 0, latest: 0, runs: [Run { last: 0, stride: 4 }] }
+  planner.follow(pattern)
+  for action in actions + List.filled(few_pages + 1, Action.propose) {
+    match action {
+      :propose => {
+        choice = planner.propose()
+        expect choice.map(((page, reason)) => (Int(page), reason))
+          == best_choice(waiting, pattern, 3)
+        (sent, _) = choice else continue
+        planner.remove(sent)
+        waiting.retain(page => page != sent)
+      }
+      :lose(page) => {
+        planner.add(page)
+        waiting.push_unique(page)
+      }
+      :follow(latest, runs) => {
+        pattern = Pattern {
+          serial: pattern.serial + 1,
+          latest,
+          runs: runs.map(((last, stride)) => Run { last, stride }),
+        }
+
+        planner.follow(pattern)
+      }
+    }
+  }
 }
