@@ -33,6 +33,13 @@ pub fn Destination.receive(edit self, transfer: Transfer, edit log: List<Event>)
   proved require @machine.image.get(transfer.page) == transfer.contents
   claim result == :confirm(transfer.page) and @machine.pages.has(transfer.page)
 
+  // Each copy is logged once, and is called late exactly if the page was already here.
+  claim if (old @machine).pages.has(transfer.page) {
+    log == old log + [:late_copy_ignored(transfer.page)]
+  } else {
+    log == old log + [:installed(transfer.page)]
+  }
+
   is_new = @machine.install(transfer.page, transfer.contents)
   log.push(if is_new { :installed(transfer.page) } else { :late_copy_ignored(transfer.page) })
   :confirm(transfer.page)

@@ -13,6 +13,8 @@ pub fn PageTable.new(page_count: Size) -> PageTable {
 }
 
 pub fn PageTable.has(self, page: PageNumber) -> Bool {
+  claim result == (@slots.get(page) is some(:clean(_) | :changed(_)))
+
   page < @slots.size and @slots[page] is not :missing
 }
 

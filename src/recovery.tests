@@ -2,7 +2,7 @@ import ./events { Tick }
 import ./network { Conditions }
 import ./outages { Outage }
 import ./simulation { Crash, Settings }
-import ./test_moves { Outcome, SmallMove, outcome_of, small_machine }
+import ./test_moves { Crashes, Outcome, SmallMove, outcome_of, small_machine }
 import ./traces
 
 // Works the verdict out from the events alone, as NOTES.md words it.
@@ -36,16 +36,9 @@ fn check_crashes(outcome: Outcome, page_count: Size, crashes: [Crash]) {
   expect judge(outcome.end) == expected_verdict(outcome, page_count)
 }
 
-test "the verdict and its reason follow from what happened" (
-  move: SmallMove,
-  source_at: u16?,
-  destination_at: u16?,
-) {
-  var crashes = List<Crash>()
-  if source_at is some(at) { crashes.push(Crash { host: :source, at }) }
-  if destination_at is some(at) { crashes.push(Crash { host: :destination, at }) }
-  outcome = outcome_of(small_machine, move.steps(), Settings { ..move.settings(), crashes })
-  check_crashes(outcome, small_machine, crashes)
+test "the verdict and its reason follow from what happened" (move: SmallMove, crashes: Crashes) {
+  settings = Settings { ..move.settings(), crashes: crashes.list() }
+  check_crashes(outcome_of(small_machine, move.steps(), settings), small_machine, settings.crashes)
 }
 
 // Page 0 is written twice, and page 1 gets the value that it already has.

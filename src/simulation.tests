@@ -1,6 +1,6 @@
 import ./memory { Address }
 import ./recovery
-import ./test_moves { Outcome, SmallMove, outcome_of, reads_without_a_move, small_machine }
+import ./test_moves { Crashes, Outcome, SmallMove, outcome_of, reads_without_a_move, small_machine }
 
 const good_link = Settings { conditions: Conditions { latency: 5 } }
 
@@ -129,7 +129,7 @@ test "if nothing is lost, no page is sent or demanded twice" (move: SmallMove) {
 test "nothing crosses a broken connection" (move: SmallMove) {
   for (tick, event) in outcome_of(small_machine, move.steps(), move.settings()).history {
     if event is :sent(_, _) | :demanded(_) | :installed(_) | :released {
-      expect not move.outages.any(((start, length)) => start <= tick < Int(start) + length)
+      expect not move.is_broken_at(tick)
     }
   }
 }
@@ -179,4 +179,42 @@ test "skipping idle ticks changes nothing" (move: SmallMove, crash: (Host, u8)?)
   }
 
   expect outcome.history == history
+}
+
+// Runs one tick, and compares its events with what's seen on the link before and after.
+fn Simulation.check_tick(edit self, move: SmallMove, crashes: [Crash]) {
+  before = copy self
+  var log = List<Event>()
+  @run_tick(edit log)
+
+  can_arrive = not move.is_broken_at(@now)
+    and not crashes.any(crash => crash.host is :destination and crash.at <= @now)
+  in_flight = before.transfers.packets.unordered()
+  arrived = in_flight.filter(packet => can_arrive and packet.arrival <= @now)
+  for page in 0..small_machine {
+    copies = arrived.count(packet => packet.message.page == page)
+    installs = if before.destination.machine.pages.has(page) { 0 } else { min(copies, 1) }
+    expect log.count(event => event == :installed(page)) == installs
+    expect log.count(event => event == :late_copy_ignored(page)) == copies - installs
+  }
+
+  // A copy takes its turn on the link even if it's lost.
+  sent = log.filter_map(event => if event is :sent(page, _) { page } else { none })
+  launched = @transfers.packets.unordered().filter(packet => not in_flight.has(packet))
+  if sent is [page] {
+    expect before.link_free_at <= @now and @link_free_at == @now + move.page_interval
+    expect launched.size <= 2 and launched.all(packet => packet.message.page == page)
+    if move.loss == 0 { expect not launched.is_empty() }
+  } else {
+    expect sent.is_empty() and launched.is_empty() and @link_free_at == before.link_free_at
+  }
+}
+
+test "the events tell of each copy that's sent or arrives" (move: SmallMove, crashes: Crashes) {
+  settings = Settings { ..move.settings(), crashes: crashes.list() }
+  var simulation = Simulation(memory.initial(small_machine), move.steps(), settings)
+  loop {
+    simulation.check_tick(move, settings.crashes)
+    simulation.now = simulation.next_tick() else break
+  }
 }

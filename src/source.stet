@@ -162,6 +162,14 @@ pub fn Source.send(edit self, now: Tick, edit log: List<Event>) -> Transfer? {
 
   claim if result is some(sent) { (old @pages).get(sent.page) == sent.contents }
 
+  // Each copy is logged once, and is called demanded exactly if it was.
+  claim match result {
+    some(sent) => log.last() is some(:sent(page, reason))
+      and log == old log + [:sent(sent.page, reason)]
+      and (reason is :demanded) == @demands.has(page)
+    none => log == old log
+  }
+
   (page, reason) = try @choose()
   @statuses[page] = :in_flight
   @planner.remove(page)

@@ -3,7 +3,7 @@ import ./events { Event, Tick }
 import ./memory { Address, WordNumber }
 import ./network { Conditions }
 import ./outages { Outage }
-import ./simulation { Settings, Simulation }
+import ./simulation { Crash, Settings, Simulation }
 import ./traces { Step }
 
 pub data Outcome { end: Simulation, history: List<(Tick, Event)> }
@@ -74,6 +74,19 @@ pub fn SmallMove.settings(self) -> Settings {
     seed: @seed,
     outages: @outages.map(((start, length)) => Outage { start, length }),
   }
+}
+
+pub fn SmallMove.is_broken_at(self, tick: Tick) -> Bool {
+  @outages.any(((start, length)) => start <= tick < Int(start) + length)
+}
+
+pub data Crashes { source_at: u16?, destination_at: u16? }
+
+pub fn Crashes.list(self) -> List<Crash> {
+  var crashes = List<Crash>()
+  if @source_at is some(at) { crashes.push(Crash { host: :source, at }) }
+  if @destination_at is some(at) { crashes.push(Crash { host: :destination, at }) }
+  crashes
 }
 
 pub fn reads_without_a_move(steps: [Step]) -> List<Int> {
