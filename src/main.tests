@@ -1,5 +1,7 @@
 // These tests run the real main on a simulated machine.
 import server/scenarios { CommandResult, run_command, start_command }
+import ./report_model { expected_report }
+import ./test_moves { Crashes, SmallMove, outcome_of, small_machine }
 
 const small_trace = "pages 100\nread 99 1\nwrite 50 0 -7\nread 50 0\nread 50 1\n"
 
@@ -51,6 +53,53 @@ test "the report shows where a crash stopped the machine" with scenarios {
       Crashes      source at tick 12
       Recovery     impossible: 88 pages never arrived
       """)
+  })
+}
+
+fn arguments_for(move: SmallMove, crashes: Crashes) -> Text {
+  var line = "--latency {move.latency} --jitter {move.jitter else 0} --seed {move.seed}"
+  line.add(" --loss {move.loss} --duplication {move.duplication}")
+  line.add(" --page-interval {move.page_interval} --lookahead {move.lookahead else 0}")
+  for (start, length) in move.outages { line.add(" --outage {start} {length}") }
+  for crash in crashes.list() { line.add(" --crash-{crash.host.name} {crash.at}") }
+  line
+}
+
+fn check_report(move: SmallMove, crashes: Crashes) {
+  settings = Settings { ..move.settings(), crashes: crashes.list() }
+  outcome = outcome_of(small_machine, move.steps(), settings)
+  input = "pages {small_machine}\n" + move.steps().map(step => step.line()).join("\n")
+  expect run_command(arguments_for(move, crashes), input: input)
+    == printed(expected_report(move, crashes, outcome))
+}
+
+test "on any link, the report agrees with a plain model" (move: SmallMove, crashes: Crashes)
+    with scenarios {
+  with_tool(() => {
+    check_report(move, Crashes { source_at: none, destination_at: none })
+    check_report(move, crashes)
+  })
+}
+
+// Generated crashes seldom fall on the very tick at which a stall or a pause begins or ends.
+test "the report agrees with the model at each tick of a crash" with scenarios {
+  move = SmallMove {
+    small_steps: [:read(11, 0), :write(4, 1, 7), :compute(3)],
+    latency: 2,
+    jitter: 2,
+    loss: 20,
+    duplication: 30,
+    page_interval: 1,
+    lookahead: 2,
+    seed: 1,
+    outages: [(0, 2), (12, 4), (16, 2)],
+  }
+
+  with_tool(() => {
+    for at in 0..50 {
+      check_report(move, Crashes { source_at: u16(at), destination_at: none })
+      check_report(move, Crashes { source_at: none, destination_at: u16(at) })
+    }
   })
 }
 
@@ -114,6 +163,23 @@ test "the log shows each event" with scenarios {
       3: machine finishes its trace
       4: source releases its memory
       204
+      """)
+  })
+}
+
+test "the log shows each fault" with scenarios {
+  faults = "--latency 1 --outage 2 2 --crash-destination 6 --crash-source 6"
+  with_tool(() => {
+    expect run_command("--log --reads {faults}", input: "pages 1\ncompute 9") == printed("""
+      0: machine runs compute 9
+      0: source sends page 0 (background)
+      1: destination installs page 0
+      2: connection breaks, and the move pauses
+      4: connection is back, and the move resumes
+      4: source sends page 0 (background)
+      5: destination ignores a late copy of page 0
+      6: source crashes
+      6: destination crashes
       """)
   })
 }
