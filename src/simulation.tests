@@ -126,6 +126,46 @@ test "if nothing is lost, no page is sent or demanded twice" (move: SmallMove) {
   for page in 0..small_machine { expect outcome.ticks_of(:demanded(page)).size <= 1 }
 }
 
+fn round_trip(move: SmallMove) -> Int { 2 * (move.latency + (move.jitter else 0)) }
+
+test "a page is only sent again after a break or the longest round trip" (move: SmallMove) {
+  var in_flight_since = Map<Int, Tick>()
+  for (tick, event) in outcome_of(small_machine, move.steps(), move.settings()).history {
+    match event {
+      :sent(page, _) => expect in_flight_since.put(page, tick) is none
+      :timed_out(page) => expect in_flight_since.swap_remove(page) == tick - round_trip(move)
+      :paused => in_flight_since.clear()
+      else => {}
+    }
+  }
+}
+
+test "a stall demands its page at once, and again after each timeout or break" (move: SmallMove) {
+  outcome = outcome_of(small_machine, move.steps(), move.settings())
+  for page in 0..small_machine {
+    var expected = List<Tick>()
+    if outcome.ticks_of(:stalled(page)) is [start] {
+      var due = start
+      for tick in start..outcome.ticks_of(:installed(page))[0] {
+        if move.is_broken_at(tick) {
+          due = tick
+        } else if tick >= due {
+          expected.push(tick)
+          due = tick + round_trip(move) + move.page_interval
+        }
+      }
+    }
+
+    expect outcome.ticks_of(:demanded(page)) == expected
+  }
+}
+
+test "a hint that's lost in a break is repeated when the connection is back" {
+  outcome = play("pages 100\nread 99 1", broken(2, 3))
+  expect outcome.ticks_of(:sent(99, :demanded)) == [10]
+  expect outcome.ticks_of(:sent(98, :predicted)) == [11]
+}
+
 test "nothing crosses a broken connection" (move: SmallMove) {
   for (tick, event) in outcome_of(small_machine, move.steps(), move.settings()).history {
     if event is :sent(_, _) | :demanded(_) | :installed(_) | :released {
