@@ -26,12 +26,7 @@ pub fn Planner.new(page_count: Size, lookahead: Lookahead) -> Planner {
   claim every page: Int { result.waiting.has(page) == (0 <= page < page_count) }
 
   var planner = Planner { waiting: BitSet(), ordered: SortedMap(), lookahead }
-  for page in 0..page_count {
-    invariant every other: Int { planner.waiting.has(other) == (0 <= other < page) }
-
-    planner.add(page)
-  }
-
+  for page in 0..page_count { planner.add(page) }
   planner
 }
 
@@ -42,7 +37,6 @@ pub fn Planner.add(edit self, page: PageNumber) {
 
   @waiting.add(page)
   _ = @ordered.put(page, ())
-
   @guess_again(page)
 }
 

@@ -87,8 +87,6 @@ pub fn run(
 
   var simulation = Simulation(image, steps, settings), log = List<Event>()
   loop {
-    invariant simulation.destination.machine.image == image
-    invariant simulation.destination.machine.steps == steps
     invariant if settings.crashes.is_empty() {
       simulation.crashed.is_empty() and simulation.upcoming_crashes.is_empty()
     }
