@@ -108,6 +108,10 @@ fn Source.confirm(edit self, page: PageNumber, edit log: List<Event>) {
 
 // Gives up on the copies that should have been confirmed by this tick, so that they're sent again.
 pub fn Source.expire(edit self, now: Tick, edit log: List<Event>) {
+  claim every page, status in old @statuses {
+    if status is :waiting { @statuses.get(page) == :waiting }
+  }
+
   while @timers.first() is some(timer) and timer.due <= now {
     page = timer.page
     if @requeue(page) { log.push(:timed_out(page)) }
@@ -156,9 +160,14 @@ pub fn Source.send(edit self, now: Tick, edit log: List<Event>) -> Transfer? {
     if (old @statuses)[page] is :waiting { result is some(sent) and (old @demands).has(sent.page) }
   }
 
-  // The link is never left idle while a page is waiting, and only a waiting page is sent.
+  // A page is sent whenever one is waiting, and only that page stops waiting.
   claim (result is not none) == (old @statuses).has(:waiting)
-  claim if result is some(sent) { (old @statuses).get(sent.page) == :waiting }
+  claim if result is some(sent) {
+    (old @statuses).get(sent.page) == :waiting
+      and @statuses == (old @statuses).with_item_at(sent.page, :in_flight)
+  } else {
+    @statuses == old @statuses
+  }
 
   claim if result is some(sent) { (old @pages).get(sent.page) == sent.contents }
 
