@@ -47,21 +47,36 @@ source copies ahead of them (src/planner.stet). src/simulation.stet joins the ho
 
 ## What's proved
 
-These hold for every trace, and any delays, losses, repeats, outages and crashes:
+These hold for every trace, and any delays, losses, repeats, outages and crashes. They're about the
+simulation, from a parsed trace to its final state, and say nothing of a run that panics or never
+ends. The numbers are those of the rules in NOTES.md.
 
-- Every read that the machine makes returns what it would have without the move.
-- A late page never overwrites one that the destination has changed.
-- The source keeps all of its memory until every page is confirmed, and a page is only confirmed
-  once the destination has it.
-- The source remembers each demand that reaches it until that page is confirmed. While such a page
-  is waiting to be sent, it sends only demanded pages.
-- Recovery is only judged possible on a host that hasn't crashed and has every word of the machine's
-  current memory.
+1. Every read that the machine makes returns what it would have without the move.
+2. A late page never overwrites one that the destination has changed.
+3. A page only counts as demanded if the machine has stalled on it. The source takes in every demand
+   that has arrived before it chooses a page, and remembers it until that page is confirmed. While
+   such a page is waiting to be sent, it sends only demanded pages. That the demand gets as far as
+   the source is only tested.
+4. The source keeps all of its memory until every page is confirmed, and a page is only confirmed
+   once the destination has it.
+5. Unless a host crashes, a run only ends once the whole trace has run, every page has arrived and
+   the source has released its memory. No page is forgotten: until it's confirmed, it's either among
+   those that the source chooses from or has a timer running. That the run does end is only tested,
+   since it depends on some messages getting through.
+6. Recovery is only judged possible on a host that hasn't crashed and has every word of the
+   machine's current memory. It's only judged impossible if neither host can run the machine: each
+   has crashed, or is a destination that lacks a page, or is a source that has released its memory
+   or whose machine has since written anything. The verdict's reason and its count of pages are
+   right. That hosts crash when they're told to, and the verdict's wording, are only tested.
 
 ## What's only tested
 
-- That the move and the trace finish unless a host crashes, and that the simulator doesn't panic.
-- That a stall sends a demand, that lost pages and demands are sent again, and that nothing crosses
-  a broken connection.
-- That recovery is judged impossible only for the reasons in NOTES.md.
-- Prediction, timing, reading the trace and the options, and all that's printed.
+- That a run ends, and that the simulator doesn't panic. Indexes and arithmetic are checked at run
+  time, and so is the rule that a stall or a pause only ends after it has begun.
+- The report. It's compared with a plain model (src/report_model.tests) on generated moves with
+  loss, jitter, duplicates, outages and crashes of either or both hosts. Another test compares the
+  events that it counts with the copies on the link.
+- When pages, demands and hints are sent and sent again, and that nothing crosses a broken
+  connection.
+- Prediction. The planner's choices are compared with a plain model, and spotting runs has examples.
+- Timing, reading the trace and the options, and all else that's printed.
