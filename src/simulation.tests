@@ -25,6 +25,15 @@ test "on a slow link, a demanded page takes the next turn" {
   expect outcome.ticks_of(:released) == [46]
 }
 
+// With this seed, page 0 arrives unasked, its confirmation is lost, and its demand is overtaken.
+test "a demand that was overtaken doesn't hold up the page that the machine is waiting for" {
+  conditions = Conditions { latency: 1, jitter: 10, loss: 40 }
+  outcome =
+    play("pages 3\nread 0 0\nread 2 0", Settings { conditions, page_interval: 50, seed: 254 })
+  expect outcome.ticks_of(:installed(0)) == [1] and outcome.ticks_of(:stalled(2)) == [2]
+  expect outcome.ticks_of(:sent(2, :demanded)).first() == 50
+}
+
 fn broken(start: Size, length: Ticks) -> Settings {
   Settings { ..good_link, outages: [Outage { start, length }] }
 }
