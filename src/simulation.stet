@@ -178,6 +178,13 @@ fn Simulation.run_source(edit self, edit log: List<Event>) {
     }
   }
 
+  // Nothing goes ahead of a demanded page that the machine still lacks, not even another demand.
+  claim every page in @source.demands {
+    if @source.statuses[page] is :waiting and not @destination.machine.pages.has(page) {
+      identical(@transfers, old @transfers)
+    }
+  }
+
   @deliver_notices(edit log)
   if not @can_send() { return }
   @source.expire(@now, edit log)
