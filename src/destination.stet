@@ -4,14 +4,14 @@ import ./events { Event, Tick }
 import ./machine { Machine }
 import ./memory { PageNumber }
 import ./patterns { Detector, Pattern }
-import ./protocol { Notice, Transfer }
+import ./protocol { Demand, Notice, Transfer }
 
-type Demand { page: PageNumber, repeat_at: Tick }
+type SentDemand { page: PageNumber, repeat_at: Tick }
 
 pub type Destination {
   pub readonly machine: Machine,
   timeout: Int,
-  last_demand: Demand? = none,
+  last_demand: SentDemand? = none,
   detector: Detector = Detector(),
   pattern: Pattern? = none,
   is_pattern_sent: Bool = false,
@@ -67,15 +67,18 @@ pub fn Destination.lose_connection(edit self) {
 // Returns the next notice that's due.
 pub fn Destination.send(edit self, now: Tick, edit log: List<Event>) -> Notice? {
   // Only the page that the machine is waiting for is demanded, and it is whenever that's due.
-  claim if result is some(:demand(page)) { @machine.state == :stalled(page) }
+  claim if result is some(:demand(demand)) {
+    @machine.state == :stalled(demand.page) and demand.step == @machine.steps_done
+  }
+
   claim if @machine.state is :stalled(page) and not (old self).has_just_demanded(page, now) {
-    result == :demand(page)
+    result is some(:demand(demand)) and demand.page == page
   }
 
   if @machine.state is :stalled(page) and @next_demand(now) == now {
-    @last_demand = Demand { page, repeat_at: now + @timeout }
+    @last_demand = SentDemand { page, repeat_at: now + @timeout }
     log.push(:demanded(page))
-    return :demand(page)
+    return :demand(Demand { page, step: @machine.steps_done })
   }
 
   if @is_pattern_sent { return none }

@@ -36,6 +36,11 @@ pub type Machine {
     (slot is :changed(_)) == unmoved.has_written(@steps, @steps_done, page)
   }
 
+  // The machine has every page that it has used.
+  claim every at in 0..@steps_done {
+    if @steps.get(at) is some(step) and step.page() is some(page) { @pages.has(page) }
+  }
+
   claim @steps_done <= @steps.size
   claim if @state is :finished { @steps_done == @steps.size }
 
@@ -56,6 +61,12 @@ spec fn is_current(slot: Slot, original: Page, address: Address, expected: Int) 
     :clean(contents) => contents[address.word] == expected and original[address.word] == expected
     :changed(contents) => contents[address.word] == expected
   }
+}
+
+// Whether the machine has stalled on the page, and has reached a step at this position that needs
+// it.
+pub spec fn Machine.has_stalled_on(self, page: PageNumber, at: Size) -> Bool {
+  @stalls.has(page) and at <= @steps_done and @steps.get(at) is some(step) and step.page() == page
 }
 
 pub fn Machine.new(

@@ -5,5 +5,9 @@ import ./patterns { Pattern }
 // From the source to the destination.
 pub data Transfer { page: PageNumber, contents: Page }
 
+// `step` is the position in the trace at which the machine stalled, so it's higher in a newer
+// demand.
+pub data Demand { page: PageNumber, step: Size }
+
 // From the destination to the source.
-pub type Notice = demand(PageNumber) | confirm(PageNumber) | hint(Pattern)
+pub type Notice = demand(Demand) | confirm(PageNumber) | hint(Pattern)

@@ -55,10 +55,12 @@ pub type Simulation {
 
   // A page only counts as demanded if the machine has stalled on it.
   claim every packet in @notices.packets.items() {
-    if packet.message is :demand(page) { @destination.machine.stalls.has(page) }
+    if packet.message is :demand(demand) {
+      @destination.machine.has_stalled_on(demand.page, demand.step)
+    }
   }
 
-  claim every page in @source.demands { @destination.machine.stalls.has(page) }
+  claim every page, step in @source.demands { @destination.machine.has_stalled_on(page, step) }
 
 // Moves a machine whose memory is `image` while it runs the steps, and returns the final state.
 pub fn run(
@@ -155,31 +157,39 @@ fn Simulation.update_connection(edit self, edit log: List<Event>) {
 }
 
 fn Simulation.run_destination(edit self, edit log: List<Event>) {
+  @deliver_transfers(edit log)
+  @destination.run(@now, edit log)
+  if @can_send() { @send_notices(edit log) }
+}
+
+fn Simulation.deliver_transfers(edit self, edit log: List<Event>) {
   while @transfers.receive(@now) is some(transfer) {
     reply = @destination.receive(transfer, edit log)
     if @can_send() { @notices.send(reply, @now) }
   }
+}
 
-  @destination.run(@now, edit log)
-  if not @can_send() { return }
+fn Simulation.send_notices(edit self, edit log: List<Event>) {
   while @destination.send(@now, edit log) is some(notice) { @notices.send(notice, @now) }
 }
 
 fn Simulation.run_source(edit self, edit log: List<Event>) {
   // The source hears every demand that has arrived.
   claim every packet in (old @notices).packets.items() {
-    if packet.arrival <= @now and packet.message is :demand(page) { @source.has_heard_demand(page) }
+    if packet.arrival <= @now and packet.message is :demand(demand) {
+      @source.has_heard_demand(demand.page)
+    }
   }
 
   // If a demanded page is left waiting, nothing but a demanded page went onto the link.
-  claim if any page in @source.demands { @source.statuses[page] is :waiting } {
+  claim if any page, _ in @source.demands { @source.statuses[page] is :waiting } {
     every packet in @transfers.packets.items() {
       (old @transfers).packets.items().has(packet) or @source.demands.has(packet.message.page)
     }
   }
 
   // Nothing goes ahead of a demanded page that the machine still lacks, not even another demand.
-  claim every page in @source.demands {
+  claim every page, _ in @source.demands {
     if @source.statuses[page] is :waiting and not @destination.machine.pages.has(page) {
       identical(@transfers, old @transfers)
     }
@@ -196,13 +206,15 @@ fn Simulation.run_source(edit self, edit log: List<Event>) {
 
 fn Simulation.deliver_notices(edit self, edit log: List<Event>) {
   claim every packet in (old @notices).packets.items() {
-    if packet.arrival <= @now and packet.message is :demand(page) { @source.has_heard_demand(page) }
+    if packet.arrival <= @now and packet.message is :demand(demand) {
+      @source.has_heard_demand(demand.page)
+    }
   }
 
   while @notices.receive(@now) is some(notice) {
     invariant every packet in (old @notices).packets.items() {
-      if packet.message is :demand(page) {
-        @source.has_heard_demand(page) or @notices.packets.items().has(packet)
+      if packet.message is :demand(demand) {
+        @source.has_heard_demand(demand.page) or @notices.packets.items().has(packet)
       }
     }
 

@@ -2,7 +2,7 @@
 import ./events { Event, Reason, Tick }
 import ./memory { Page, PageNumber }
 import ./planner { Lookahead, Planner }
-import ./protocol { Notice, Transfer }
+import ./protocol { Demand, Notice, Transfer }
 
 pub type Status = waiting | in_flight | confirmed
 
@@ -12,14 +12,14 @@ pub type Source {
   pub readonly pages: List<Page>,
   pub readonly statuses: List<Status>,
   pub readonly unconfirmed_count: Size,
-  pub readonly demands: List<PageNumber> = [],  // not yet confirmed, oldest first
+  pub readonly demands: Map<PageNumber, Size> = Map(),  // the step of each, until it's confirmed
   planner: Planner,
   timers: Deque<Timer> = Deque(),  // soonest first
   timeout: Int,
 }
   claim @unconfirmed_count == @statuses.count(status => status is not :confirmed)
   claim @pages.size == if @unconfirmed_count == 0 { 0 } else { @statuses.size }
-  claim every page in @demands { page < @statuses.size }
+  claim every page, _ in @demands { page < @statuses.size }
 
   // No page is forgotten. The planner has exactly the waiting ones, and each in flight has a timer.
   claim every page: Int {
@@ -37,7 +37,7 @@ pub type Source {
   }
 
   // Only a notice can demand a page or confirm one.
-  claim every method except [receive, confirm] { @demands == old @demands }
+  claim every method except [receive, confirm] { identical(@demands, old @demands) }
   claim every method except [receive, confirm] {
     @statuses.size == old @statuses.size and every page, status in @statuses {
       (status is :confirmed) == ((old @statuses)[page] is :confirmed)
@@ -46,7 +46,7 @@ pub type Source {
 
   // A demand is remembered until its page is confirmed.
   claim every method {
-    every page in old @demands { @has_heard_demand(page) }
+    every page, _ in old @demands { @has_heard_demand(page) }
   }
 
 // `timeout` is how long to wait for a page's confirmation before sending it again.
@@ -75,8 +75,11 @@ pub spec fn Source.has_heard_demand(self, page: PageNumber) -> Bool {
 }
 
 pub fn Source.receive(edit self, notice: Notice, edit log: List<Event>) {
-  claim if notice is :demand(page) { @has_heard_demand(page) }
-  claim every page in @demands { (old @demands).has(page) or notice == :demand(page) }
+  claim if notice is :demand(demand) { @has_heard_demand(demand.page) }
+  claim every page, step in @demands {
+    (old @demands).get(page) == step or notice == :demand(Demand { page, step })
+  }
+
   claim @statuses
     == if notice is :confirm(page) {
       (old @statuses).with_item_at(page, :confirmed)
@@ -87,7 +90,9 @@ pub fn Source.receive(edit self, notice: Notice, edit log: List<Event>) {
   match notice {
     // A demand often crosses its page on the way, so one that's in flight isn't sent again at once.
     // If that copy times out, the next one goes first.
-    :demand(page) => if @statuses[page] is not :confirmed { @demands.push_unique(page) }
+    :demand(demand) => if @statuses[demand.page] is not :confirmed {
+      @demands[demand.page] = demand.step
+    }
     :confirm(page) => @confirm(page, edit log)
     :hint(pattern) => @planner.follow(pattern)
   }
@@ -97,7 +102,7 @@ fn Source.confirm(edit self, page: PageNumber, edit log: List<Event>) {
   if @statuses[page] is :confirmed { return }
   @statuses[page] = :confirmed
   @unconfirmed_count -= 1
-  @demands.retain(demanded => demanded != page)
+  @demands.swap_remove(page)
   @planner.remove(page)
   if @unconfirmed_count == 0 {
     @pages = []
@@ -155,9 +160,13 @@ pub fn Source.has_page_to_send(self) -> Bool {
 // Call this only when the link is free. The choice is then as late as it can be, and there's never
 // a queue of background pages for a demanded one to wait behind.
 pub fn Source.send(edit self, now: Tick, edit log: List<Event>) -> Transfer? {
-  // While a demanded page is waiting, a demanded page is what's sent.
-  claim every page in old @demands {
-    if (old @statuses)[page] is :waiting { result is some(sent) and (old @demands).has(sent.page) }
+  // While a demanded page is waiting, what's sent is one that was demanded no earlier.
+  claim every page, step in old @demands {
+    if (old @statuses)[page] is :waiting {
+      result is some(sent)
+        and (old @demands).get(sent.page) is some(sent_step)
+        and sent_step >= step
+    }
   }
 
   // A page is sent whenever one is waiting, and only that page stops waiting.
@@ -188,11 +197,10 @@ pub fn Source.send(edit self, now: Tick, edit log: List<Event>) -> Transfer? {
 }
 
 fn Source.choose(edit self) -> (PageNumber, Reason)? {
-  // The machine waits for one page at a time, so an older demand has most likely been met, and only
-  // its confirmation was lost.
-  if @demands.last_where(page => @statuses[page] is :waiting) is some(demanded) {
-    return (demanded, :demanded)
-  }
+  // The machine waits for one page at a time, so an older demand has been met, and only its
+  // confirmation was lost.
+  waiting = @demands.entry_list().filter(entry => @statuses[entry.key] is :waiting)
+  if waiting.max_by(entry => entry.value) is some(newest) { return (newest.key, :demanded) }
 
   @planner.propose()
 }

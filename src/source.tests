@@ -12,6 +12,8 @@ fn Source.hear(edit self, notices: [Notice]) -> List<Event> {
   log
 }
 
+fn demand_for(page: PageNumber, step: Size = 0) -> Notice { :demand(Demand { page, step }) }
+
 // Returns the pages that it would send at this tick over a link with no limit.
 fn Source.drain(edit self, now: Tick) -> List<PageNumber> {
   var log = List<Event>(), sent = List<PageNumber>()
@@ -22,21 +24,27 @@ fn Source.drain(edit self, now: Tick) -> List<PageNumber> {
 
 test "demanded pages go first, newest first, and each page goes once" {
   var source = source_of(5)
-  _ = source.hear([:demand(4), :demand(2), :demand(4)])
+  _ = source.hear([demand_for(4), demand_for(2, step: 1), demand_for(4)])
   expect source.drain(0) == [2, 4, 0, 1, 3]
+}
+
+test "the newest demand is the last that was made, and not the last to arrive" {
+  var source = source_of(5)
+  _ = source.hear([demand_for(2, step: 9), demand_for(4, step: 3), demand_for(1, step: 5)])
+  expect source.drain(0) == [2, 1, 4, 0, 3]
 }
 
 test "a demanded page goes ahead of those that were predicted earlier" {
   var source = source_of(10)
   pattern = Pattern { serial: 1, latest: 4, runs: [Run { last: 4, stride: 2 }] }
-  _ = source.hear([:hint(pattern), :demand(1)])
+  _ = source.hear([:hint(pattern), demand_for(1)])
   expect source.drain(0)[..3] == [1, 6, 8]
 }
 
 test "only unconfirmed pages are sent again, and only after the timeout" {
   var source = source_of(3)
   _ = source.drain(0)
-  _ = source.hear([:confirm(1), :demand(1)])
+  _ = source.hear([:confirm(1), demand_for(1)])
   expect source.drain(timeout - 1) == []
   expect source.drain(timeout) == [0, 2]
 }
@@ -44,7 +52,7 @@ test "only unconfirmed pages are sent again, and only after the timeout" {
 test "a page that's demanded in flight goes first if that copy is lost" {
   var source = source_of(3)
   _ = source.drain(0)
-  _ = source.hear([:demand(2)])
+  _ = source.hear([demand_for(2)])
   expect source.drain(1) == []
   expect source.drain(timeout) == [2, 0, 1]
 }
@@ -54,7 +62,7 @@ test "repeated confirmations don't release the memory early, or twice" {
   _ = source.drain(0)
   expect source.hear([:confirm(0), :confirm(0)]) == []
   expect source.pages == memory.initial(2)
-  expect source.hear([:confirm(1), :confirm(1), :demand(0)]) == [:released]
+  expect source.hear([:confirm(1), :confirm(1), demand_for(0)]) == [:released]
   expect source.pages.is_empty()
   expect source.drain(timeout) == []
 }
