@@ -1,0 +1,25 @@
+#!/bin/bash
+# Checks that an option doesn't make the built program, $PROGRAM, much slower when it has no more
+# pages to send. It compares processor time, so a slow or busy machine doesn't matter.
+set -eu
+
+# Takes a trace, the options of a plain run, and more options that may cost up to four times as much.
+check() {
+  local TIMEFORMAT=%0U seconds limit
+  seconds=$({ time "$PROGRAM" "$1" $2 > out; } 2>&1)
+  limit=$((4 * (seconds + 1)))
+  (ulimit -c 0 -t "$limit"; exec "$PROGRAM" "$1" $2 $3 > out) || {
+    echo "$1 $2 $3: failed, or took over $limit s"
+    exit 1
+  }
+
+  grep -q '^Move *finished' out
+}
+
+# On a slow link that loses confirmations, demands that have been met pile up at the source.
+awk 'BEGIN {
+  srand(1)
+  print "pages 3000000"
+  for (i = 0; i < 3000000; i++) printf "read %d 0\n", rand() * 2999999
+}' > random
+check random "--loss 50" "--page-interval 100"
