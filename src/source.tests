@@ -66,3 +66,26 @@ test "repeated confirmations don't release the memory early, or twice" {
   expect source.pages.is_empty()
   expect source.drain(timeout) == []
 }
+
+// A pass over the demands for each call would take minutes.
+test "no call takes longer because many demands are on record" {
+  page_count = 100_000
+  var source = source_of(page_count), log = List<Event>()
+  for page in 0..page_count { source.receive(demand_for(page, step: page), edit log) }
+
+  // A demand can be for a page that's waiting, in flight or timed out.
+  newest_first = List.filled_by(page_count, at => PageNumber(page_count - 1 - at))
+  expect source.drain(0) == newest_first
+  for page in 0..page_count { source.receive(demand_for(page, step: page), edit log) }
+  expect source.drain(timeout) == newest_first
+  source.lose_connection()
+
+  for page in newest_first {
+    source.receive(:hint(Pattern { serial: page_count - page, latest: page, runs: [] }), edit log)
+    expect source.send(timeout, edit log)?.page == page
+    source.lose_connection()
+    source.receive(:confirm(page), edit log)
+  }
+
+  expect source.has_released()
+}
