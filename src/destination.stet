@@ -46,6 +46,12 @@ pub fn Destination.receive(edit self, transfer: Transfer, edit log: List<Event>)
 }
 
 pub fn Destination.run(edit self, now: Tick, edit log: List<Event>) {
+  claim every page: PageNumber {
+    every at: Size {
+      if (old @machine).has_stalled_on(page, at) { @machine.has_stalled_on(page, at) }
+    }
+  }
+
   @machine.run(now, edit log)
   if @machine.pages.missing_count == 0 { return }
 

@@ -1,4 +1,5 @@
 // The rules of the machine's old host. It sends each page until the destination confirms it.
+import sorted { SortedMap }
 import ./events { Event, Reason, Tick }
 import ./memory { Page, PageNumber }
 import ./planner { Lookahead, Planner }
@@ -13,6 +14,7 @@ pub type Source {
   pub readonly statuses: List<Status>,
   pub readonly unconfirmed_count: Size,
   pub readonly demands: Map<PageNumber, Size> = Map(),  // the step of each, until it's confirmed
+  urgent: SortedMap<(Size, PageNumber), ()> = SortedMap(),  // the demands whose page is waiting
   planner: Planner,
   timers: Deque<Timer> = Deque(),  // soonest first
   timeout: Int,
@@ -20,6 +22,12 @@ pub type Source {
   claim @unconfirmed_count == @statuses.count(status => status is not :confirmed)
   claim @pages.size == if @unconfirmed_count == 0 { 0 } else { @statuses.size }
   claim every page, _ in @demands { page < @statuses.size }
+  claim @urgent.is_valid()
+  claim every step: Size {
+    every page: PageNumber {
+      @urgent.has((step, page)) == (@demands.get(page) == step and @statuses.get(page) == :waiting)
+    }
+  }
 
   // No page is forgotten. The planner has exactly the waiting ones, and each in flight has a timer.
   claim every page: Int {
@@ -37,7 +45,7 @@ pub type Source {
   }
 
   // Only a notice can demand a page or confirm one.
-  claim every method except [receive, confirm] { identical(@demands, old @demands) }
+  claim every method except [receive, record, confirm] { identical(@demands, old @demands) }
   claim every method except [receive, confirm] {
     @statuses.size == old @statuses.size and every page, status in @statuses {
       (status is :confirmed) == ((old @statuses)[page] is :confirmed)
@@ -88,21 +96,26 @@ pub fn Source.receive(edit self, notice: Notice, edit log: List<Event>) {
     }
 
   match notice {
-    // A demand often crosses its page on the way, so one that's in flight isn't sent again at once.
-    // If that copy times out, the next one goes first.
-    :demand(demand) => if @statuses[demand.page] is not :confirmed {
-      @demands[demand.page] = demand.step
-    }
+    :demand(demand) => @record(demand)
     :confirm(page) => @confirm(page, edit log)
     :hint(pattern) => @planner.follow(pattern)
   }
+}
+
+// A demand often crosses its page on the way, so one that's in flight isn't sent again at once.
+// If that copy times out, the next one goes first.
+fn Source.record(edit self, demand: Demand) {
+  Demand { page, step } = demand
+  if @statuses[page] is :confirmed or @demands.has(page) { return }
+  @demands[page] = step
+  if @statuses[page] is :waiting { _ = @urgent.put((step, page), ()) }
 }
 
 fn Source.confirm(edit self, page: PageNumber, edit log: List<Event>) {
   if @statuses[page] is :confirmed { return }
   @statuses[page] = :confirmed
   @unconfirmed_count -= 1
-  @demands.swap_remove(page)
+  if @demands.swap_remove(page) is some(step) { _ = @urgent.remove((step, page)) }
   @planner.remove(page)
   if @unconfirmed_count == 0 {
     @pages = []
@@ -141,6 +154,7 @@ pub fn Source.lose_connection(edit self) {
 fn Source.requeue(edit self, page: PageNumber) -> Bool {
   if @statuses[page] is not :in_flight { return false }
   @statuses[page] = :waiting
+  if @demands.get(page) is some(step) { _ = @urgent.put((step, page), ()) }
   @planner.add(page)
   true
 }
@@ -190,6 +204,7 @@ pub fn Source.send(edit self, now: Tick, edit log: List<Event>) -> Transfer? {
 
   (page, reason) = try @choose()
   @statuses[page] = :in_flight
+  if @demands.get(page) is some(step) { _ = @urgent.remove((step, page)) }
   @planner.remove(page)
   @timers.push_back(Timer { page, due: now + @timeout })
   log.push(:sent(page, reason))
@@ -197,10 +212,23 @@ pub fn Source.send(edit self, now: Tick, edit log: List<Event>) -> Transfer? {
 }
 
 fn Source.choose(edit self) -> (PageNumber, Reason)? {
-  // The machine waits for one page at a time, so an older demand has been met, and only its
-  // confirmation was lost.
-  waiting = @demands.entry_list().filter(entry => @statuses[entry.key] is :waiting)
-  if waiting.max_by(entry => entry.value) is some(newest) { return (newest.key, :demanded) }
-
+  if @newest_urgent() is some(page) { return (page, :demanded) }
   @planner.propose()
+}
+
+// The machine waits for one page at a time, so an older demand has been met, and only its
+// confirmation was lost.
+fn Source.newest_urgent(self) -> PageNumber? {
+  claim if result is some(newest) { @demands.has(newest) and @statuses[newest] is :waiting }
+  claim every page, step in @demands {
+    if @statuses[page] is :waiting { result is some(newest) and @demands[newest] >= step }
+  }
+
+  prove every page, step in @demands {
+    if @statuses[page] is :waiting { @urgent.has((step, page)) }
+  }
+
+  (step, page) = (try @urgent.last()).key
+  prove @urgent.has((step, page))
+  page
 }
