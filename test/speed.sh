@@ -23,3 +23,12 @@ awk 'BEGIN {
   for (i = 0; i < 3000000; i++) printf "read %d 0\n", rand() * 2999999
 }' > random
 check random "--loss 50" "--page-interval 100"
+
+# Eight scans take turns, slowly enough that the source has sent all that it can predict.
+awk 'BEGIN {
+  print "pages 1000000"
+  for (i = 0; i < 125000; i++) {
+    for (scan = 0; scan < 8; scan++) printf "read %d 0\ncompute 1\n", scan * 125000 + i
+  }
+}' > scans
+check scans "" "--lookahead 4096"
