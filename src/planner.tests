@@ -109,3 +109,19 @@ test "the planner follows the plain rule, even for pages that are lost" (actions
     }
   }
 }
+
+// No page is waiting, so searching afresh for each pattern would go through the whole lookahead,
+// and take far longer than a test may.
+test "a run that goes on isn't searched again" {
+  stride = each(1, -3)
+  var planner = Planner(0, lookahead: 4096)
+  var runs = List.filled_by(16, at => Run { last: (at + 1) * 1_000_000, stride })
+  for serial in 0..200_000 {
+    // The run that has just moved comes first, as it does in a hint.
+    oldest = runs.remove(runs.size - 1)
+    last = oldest.last + stride
+    runs.insert(0, Run { last, stride })
+    planner.follow(Pattern { serial, latest: last, runs })
+    expect planner.propose() is none
+  }
+}
