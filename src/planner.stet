@@ -7,8 +7,11 @@ import ./memory { PageNumber }
 import ./patterns { Pattern, Run }
 
 // How many pages ahead to predict. With 0, pages are copied in order. It's limited because each new
-// pattern costs a search of this length.
+// run can cost a search of this length.
 pub type Lookahead = Int where 0 <= it <= 4096
+
+// None of the first `tried` pages ahead of the run is waiting.
+type Search { run: Run, tried: Int }
 
 pub type Planner {
   // Both have the pages that are waiting to be sent. The first is much quicker to test.
@@ -16,8 +19,7 @@ pub type Planner {
   ordered: SortedMap<Int, ()>,  // not a SortedSet, which proofs know nothing about
   lookahead: Lookahead,
   pattern: Pattern? = none,
-  guesses: Int = 0,             // how many pages ahead of this pattern's runs have been tried
-  retries: Heap<Int> = Heap(),  // the guesses among those whose page is waiting again
+  searches: List<Search> = [],  // one for each of the pattern's runs
 }
   claim @ordered.is_valid()
   claim every page: Int { @ordered.has(page) == @waiting.has(page) }
@@ -37,7 +39,7 @@ pub fn Planner.add(edit self, page: PageNumber) {
 
   @waiting.add(page)
   _ = @ordered.put(page, ())
-  @guess_again(page)
+  for edit search in @searches { search.go_back_to(page) }
 }
 
 pub fn Planner.remove(edit self, page: PageNumber) {
@@ -60,8 +62,19 @@ pub fn Planner.follow(edit self, pattern: Pattern) {
   if @lookahead == 0 { return }
   if @pattern is some(current) and current.serial >= pattern.serial { return }
   @pattern = pattern
-  @guesses = 0
-  @retries.clear()
+  @searches = pattern.runs.map(run => Search { run, tried: @tried_ahead_of(run) })
+}
+
+// Most runs continue one in the last pattern, so their search carries on where that one stopped.
+fn Planner.tried_ahead_of(self, run: Run) -> Int {
+  var tried = 0
+  for search in @searches {
+    if search.run.stride != run.stride { continue }
+    moved = strides_to(search.run, run.last) else continue
+    if moved >= 0 { tried = max(tried, search.tried - moved) }
+  }
+
+  tried
 }
 
 // Returns a waiting page, for the caller to send and remove.
@@ -78,28 +91,33 @@ pub fn Planner.propose(edit self) -> (PageNumber, Reason)? {
   (page, if (page - latest).abs() <= @lookahead { :predicted } else { :background })
 }
 
-// Guesses are numbered from 0: the first page ahead of every run, then the second, and so on.
+// The runs take turns: the first page ahead of every run, then the second, and so on.
 fn Planner.next_along_runs(edit self) -> PageNumber? {
-  some(pattern) = @pattern else return none
-  while not @retries.is_empty() or @guesses < @lookahead * pattern.runs.size {
-    guess = @retries.pop((a, b) => a < b) else replace(edit @guesses, @guesses + 1)
-    run = pattern.runs[guess % pattern.runs.size]
-    page = run.last + run.stride * (guess / pattern.runs.size + 1)
-    if @waiting.has(page) { return page }
+  var closest: PageNumber? = none, fewest_tried = Int(@lookahead)
+  for edit search in @searches {
+    page = search.find_waiting(@waiting, reach: fewest_tried) else continue
+    closest = page
+    fewest_tried = search.tried
+  }
+
+  closest
+}
+
+// Returns the first waiting page among this many ahead of the run.
+fn Search.find_waiting(edit self, waiting: BitSet, reach: Int) -> PageNumber? {
+  while @tried < reach {
+    page = @run.last + @run.stride * (@tried + 1)
+    if waiting.has(page) { return page }
+    @tried += 1
   }
 
   none
 }
 
-// A page that was guessed and then lost is tried again, without repeating the whole search.
-fn Planner.guess_again(edit self, page: PageNumber) {
-  some(pattern) = @pattern else return
-  for at, run in pattern.runs {
-    strides = strides_to(run, page) else continue
-    if not 1 <= strides <= @lookahead { continue }
-    guess = (strides - 1) * pattern.runs.size + at
-    if guess < @guesses { @retries.push(guess, (a, b) => a < b) }
-  }
+// A page that was tried and then lost is tried again.
+fn Search.go_back_to(edit self, page: PageNumber) {
+  strides = strides_to(@run, page) else return
+  if 1 <= strides <= @tried { @tried = strides - 1 }
 }
 
 // Returns none if the run never meets the page, in either direction.
