@@ -1,5 +1,6 @@
 import ./memory { Address }
 import ./recovery
+import ./reports
 import ./test_moves { Crashes, Outcome, SmallMove, outcome_of, reads_without_a_move, small_machine }
 
 const good_link = Settings { conditions: Conditions { latency: 5 } }
@@ -266,4 +267,24 @@ test "the events tell of each copy that's sent or arrives" (move: SmallMove, cra
     simulation.check_tick(move, settings.crashes)
     simulation.now = simulation.next_tick() else break
   }
+}
+
+// Begins at a late tick, which a real run only reaches after billions of copies.
+fn outcome_from(start: Tick, page_count: Size, steps: [Step], settings: Settings) -> Outcome {
+  var moving = Simulation(memory.initial(page_count), steps, settings)
+  var history = List<(Tick, Event)>()
+  moving.now = start
+  loop {
+    var log = List<Event>()
+    moving.run_tick(edit log)
+    for event in log { history.push((moving.now, event)) }
+    moving.now = moving.next_tick() else return Outcome { end: moving, history }
+  }
+}
+
+test "a move that outlasts a 64-bit clock finishes, and is reported" {
+  outcome = outcome_from(Int.max_value(), 100, [], good_link)
+  var tally = reports.Tally()
+  for (tick, event) in outcome.history { tally.record(tick, event) }
+  expect tally.report(outcome.end).contains("finished at tick 9,223,372,036,854,775,916, 100 of")
 }
