@@ -288,3 +288,11 @@ test "a move that outlasts a 64-bit clock finishes, and is reported" {
   for (tick, event) in outcome.history { tally.record(tick, event) }
   expect tally.report(outcome.end).contains("finished at tick 9,223,372,036,854,775,916, 100 of")
 }
+
+test "a move goes the same way however late it begins" (move: SmallMove, lead: u8) {
+  start = Int.max_value() - lead
+  settings = Settings { ..move.settings(), outages: [] }
+  late = outcome_from(start, small_machine, move.steps(), settings)
+  expect late.history.map(((tick, event)) => (tick - start, event))
+    == outcome_of(small_machine, move.steps(), settings).history
+}
