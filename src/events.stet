@@ -2,8 +2,9 @@
 import ./memory { PageNumber }
 import ./traces { Step }
 
-// A time on the simulated clock. The move begins at 0.
-pub type Tick = Int
+// A time on the simulated clock. The move begins at 0. An Int is too small, since a lossy link can
+// take billions of copies, with a billion ticks for each.
+pub type Tick = i128
 
 pub type Host = source | destination
 

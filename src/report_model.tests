@@ -21,8 +21,8 @@ fn progress_of(steps: [Step], outcome: Outcome, stop: Tick) -> Progress {
         return progress
       }
 
-      if arrival > now { progress.stalls.lengths.push(arrival - now) }
-      now = max(now, arrival)
+      if arrival > now { progress.stalls.lengths.push(Int(arrival) - now) }
+      now = max(now, Int(arrival))
     }
 
     now += if step is :compute(ticks) { Int(ticks) } else { 1 }
@@ -57,7 +57,7 @@ fn Waits.wording(self) -> Text {
 }
 
 fn ending(tick: Tick?) -> Text {
-  if tick is some(at) { "finished at tick {at.with_commas()}" } else { "unfinished" }
+  if tick is some(at) { "finished at tick {Int(at).with_commas()}" } else { "unfinished" }
 }
 
 fn copies_sent(outcome: Outcome, reasons: [Reason]) -> Text {
@@ -68,7 +68,7 @@ fn crashes_of(outcome: Outcome) -> Text {
   var crashes = List<(Tick, Text)>()
   for host in Host.all {
     for at in outcome.ticks_of(:crashed(host)) {
-      crashes.push((at, "{host.name} at tick {at.with_commas()}"))
+      crashes.push((at, "{host.name} at tick {Int(at).with_commas()}"))
     }
   }
 

@@ -5,7 +5,7 @@ import ./recovery
 import ./simulation { Crash, Simulation }
 
 // Waits of one kind, which never overlap. The numbers are for those that have ended.
-type Waits { count: Int = 0, total: Int = 0, longest: Int = 0, open_since: Tick? = none }
+type Waits { count: Int = 0, total: Tick = 0, longest: Tick = 0, open_since: Tick? = none }
 
 fn Waits.begin(edit self, now: Tick) { @open_since = now }
 
@@ -23,9 +23,11 @@ fn Waits.summary(self) -> Text {
 
 fn Waits.ended_summary(self) -> Text {
   if @count == 0 { return "0" }
-  total = @total.with_noun("tick")
-  "{@count.with_commas()} ({total} in all, longest {@longest.with_commas()})"
+  unit = if @total == 1 { "tick" } else { "ticks" }
+  "{@count.with_commas()} ({tick_text(@total)} {unit} in all, longest {tick_text(@longest)})"
 }
+
+fn tick_text(tick: Tick) -> Text { tick.text().with_commas() }
 
 pub type Tally {
   stalls: Waits = Waits {},
@@ -79,12 +81,12 @@ fn part_of(part: Int, whole: Int, noun: Str) -> Text {
 
 fn ending(finished_at: Tick?) -> Text {
   tick = finished_at else return "unfinished"
-  "finished at tick {tick.with_commas()}"
+  "finished at tick {tick_text(tick)}"
 }
 
 fn Tally.crash_summary(self) -> Text {
   if @crashes.is_empty() { return "none" }
-  @crashes.map(crash => "{crash.host.name} at tick {crash.at.with_commas()}").join(", ")
+  @crashes.map(crash => "{crash.host.name} at tick {tick_text(crash.at)}").join(", ")
 }
 
 fn Tally.sent_summary(self) -> Text {

@@ -231,6 +231,8 @@ fn Simulation.next_tick(self) -> Tick? {
     @destination.machine.state is :finished and @source.has_released()
   }
 
+  claim if @source.has_released() { @destination.machine.pages.missing_count == 0 }
+
   state = @destination.machine.state
   if state is :finished and @source.has_released() { return none }
   earliest([
