@@ -6,6 +6,10 @@ test "comments, blank lines and CR LF are ignored" {
     == [:read(Address { page: 3, word: 7 }), :write(Address { page: 0, word: 1 }, -5), :compute(9)]
 }
 
+test "a byte-order mark at the start is ignored" {
+  expect parse("\u{feff}" + each("pages 4", "# a machine\r\npages 4")).page_count == 4
+}
+
 test "a step reads back if the machine has its page" (step: Step) {
   input = "pages 1000\n{step.line()}"
   if step.page() is some(page) and page >= 1000 {
