@@ -39,9 +39,12 @@ pub fn Step.line(self) -> Text {
   }
 }
 
+const byte_order_mark = "\u{feff}"
+
 pub fn parse(input: [u8]) -> Trace {
   var parsed: Trace? = none, line_number = 0
-  for line in input.split('\n') {
+  text = input.strip_prefix(byte_order_mark) else input
+  for line in text.split('\n') {
     line_number += 1
     words = line.cut('#').0.words().list()
     if words.is_empty() { continue }
