@@ -27,10 +27,13 @@
 - An outage loses every message in flight, and both hosts learn of it at once. The machine keeps
   running on the pages that it has. Outages that overlap or touch make one pause.
 - A page that's demanded while it's in flight isn't sent again until that copy times out. Of several
-  demanded pages, the newest demand goes first. Jitter can still reorder pages on the way.
+  demanded pages, the one that the machine stalled on last goes first, whichever demand arrived
+  last. Jitter can still reorder pages on the way.
 - Only pages use up the link. Demands, confirmations and hints take its latency, but no turn.
 - "Pages sent" counts every copy that the source sent. A copy is "demanded" if a demand for it has
   reached the source. Otherwise it's "predicted" if it's within the lookahead of a recent run or of
   the page last touched, and "background" if not. A predicted page that's lost is predicted again.
 - Prediction looks at the last 16 pages that the machine touched for the first time.
+- The destination can't tell that a hint was lost, so it only repeats one after an outage.
 - A stall or a pause that a crash leaves open is reported as one that never ended, with no length.
+- A trace's lines end in LF or CR LF, and a byte-order mark at its start is ignored.

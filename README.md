@@ -27,17 +27,21 @@ can crash.
     tmp/main examples/copy.trace --reads --loss 40   # the value of each read, on a bad link
 
 It exits with 0 after any simulation, even one that loses the machine, with 1 for a mistake in the
-trace, and with 2 for a wrong option or a file that it can't read.
+trace, with 2 for a wrong option or a file that it can't read, and with 101 if it can't write its
+output.
 
 ## Traces
 
-    pages 100      # comes first: the machine's size, up to 16,777,216 pages (which takes 3.5 GB)
+    pages 100      # comes first: the machine's size, up to 16,777,216 pages
     read 12 3      # page 12, word 3. A page has 8 words, and both count from 0
     write 12 3 -7  # a word holds a signed 64-bit integer
     compute 20     # 20 ticks with no access
 
 A read or a write takes one tick. Each word starts as 100 × its page + its number, so that read
 returns 1203.
+
+The largest machine takes 3.5 GB to simulate. A long trace takes more, and so do copies in flight:
+with `--latency 1000000000 --duplication 99`, it's over 11 GB.
 
 ## The code
 
@@ -55,8 +59,8 @@ ends. The numbers are those of the rules in NOTES.md.
 2. A late page never overwrites one that the destination has changed.
 3. A page only counts as demanded if the machine has stalled on it. The source takes in every demand
    that has arrived before it chooses a page, and remembers it until that page is confirmed. While
-   such a page is waiting to be sent, it sends only demanded pages. That the demand gets as far as
-   the source is only tested.
+   such a page is waiting to be sent, it sends only demanded pages, and if the machine still lacks
+   that page, it sends no other first. That the demand gets as far as the source is only tested.
 4. The source keeps all of its memory until every page is confirmed, and a page is only confirmed
    once the destination has it.
 5. Unless a host crashes, a run only ends once the whole trace has run, every page has arrived and
@@ -79,4 +83,5 @@ ends. The numbers are those of the rules in NOTES.md.
 - When pages, demands and hints are sent and sent again, and that nothing crosses a broken
   connection.
 - Prediction. The planner's choices are compared with a plain model, and spotting runs has examples.
+- That a slow link or a long lookahead doesn't make the simulator itself slow (test/speed.sh).
 - Timing, reading the trace and the options, and all else that's printed.
