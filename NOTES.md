@@ -1,24 +1,24 @@
 # Notes
 
 ## Open questions about the spec
-- **When is recovery impossible?** The spec doesn't say. Here it's when no surviving host holds all
-  of the machine's current memory. So going back to the source's copy doesn't count once the machine
-  has written anything at the destination, even a value that was already there. And one missing page
-  loses the machine, even if the trace never touches it.
-- **Should the source restart the machine when the destination crashes?** Here it doesn't. A real
-  source can't tell a crash from a broken connection, and could end up running a second copy. The
-  report only says whether a restart there would be safe.
+None.
 
 ## Rules that must always hold
-1. Every read returns what it would have without the move.
+1. Every read returns what it would have without the move. The machine never uses a stale copy.
 2. A late page never overwrites one that the destination has changed.
 3. A page that the machine has demanded goes ahead of predicted ones.
-4. The source keeps everything until all pages are confirmed.
+4. The source keeps everything until the destination has the machine and every page's current copy,
+   and has confirmed them.
 5. A broken connection only pauses the move. Unless a host crashes, the move and the trace finish.
-6. The report never calls a machine recoverable when some of its memory is gone.
+6. The report never calls a machine recoverable when some of its memory is gone or stale.
+7. The machine never runs on both hosts at once, and no step is skipped or run twice.
 
 ## Other rules
-- The machine is already at the destination at tick 0. Moving its processor state isn't simulated.
+- Without pre-copy, the machine is already at the destination at tick 0, and there's no handover.
+- Recovery needs all of the machine's current memory on one surviving host. So going back to the
+  source's copy doesn't count once the machine has written anything at the destination, even a value
+  that was already there. And one missing page loses the machine, even if the trace never touches it.
+- The source never restarts a stopped machine by itself. The report only says whether that's safe.
 - The move finishes when the source has every confirmation, and releases its memory. If the
   destination has crashed by then, or crashes later in the trace, the machine is lost.
 - A crashed host never comes back. What it had sent still arrives, and nothing more is sent. After
@@ -29,11 +29,38 @@
 - A page that's demanded while it's in flight isn't sent again until that copy times out. Of several
   demanded pages, the one that the machine stalled on last goes first, whichever demand arrived
   last. Jitter can still reorder pages on the way.
-- Only pages use up the link. Demands, confirmations and hints take its latency, but no turn.
+- Only pages use up the link. All other messages take its latency, but no turn.
 - "Pages sent" counts every copy that the source sent. A copy is "demanded" if a demand for it has
   reached the source. Otherwise it's "predicted" if it's within the lookahead of a recent run or of
   the page last touched, and "background" if not. A predicted page that's lost is predicted again.
-- Prediction looks at the last 16 pages that the machine touched for the first time.
+- Prediction looks at the last 16 pages that the machine touched for the first time at the
+  destination.
 - The destination can't tell that a hint was lost, so it only repeats one after an outage.
 - A stall or a pause that a crash leaves open is reported as one that never ended, with no length.
 - A trace's lines end in LF or CR LF, and a byte-order mark at its start is ignored.
+
+### With `--precopy TICKS` above 0
+- Before the switch, the machine runs at the source and never stalls, even in an outage. In each
+  tick the source takes in messages, decides whether to switch, runs the machine, and sends a page.
+- It sends background pages, sweeping upward from page 0 and wrapping round. It skips a page whose
+  current copy is in flight or confirmed. A copy that times out or is lost in an outage waits for
+  the sweep to come round again.
+- Any write at the source, even of the same value, makes all earlier copies of its page stale. Their
+  confirmations and their timeouts count for nothing.
+- The switch comes at the first tick when the connection is up, neither host has crashed, and either
+  tick TICKS has been reached or every page's current copy is confirmed. It comes even if the trace
+  has finished, and a trace that ends at that tick has finished.
+- At the switch the machine stops, and the source sends a handover, which says which copies are
+  stale. Until that's answered, it's repeated after each longest round trip, and when an outage ends.
+  From then on, the source chooses pages as it does without pre-copy.
+- In the tick that the handover first arrives, the destination drops its stale copies and runs the
+  machine on, beginning with the rest of any `compute`. It takes in the handover ahead of any pages
+  that arrive in that tick. The stop isn't a stall.
+- A copy is late if it's no newer than the destination's, or is stale and comes after the handover.
+  A repeated handover isn't a late copy. A page has "arrived" only if its current copy has.
+- "Pre-copy" counts the copies sent before the switch, even lost ones, and how many of those a write
+  at the source made stale. They count in "Pages sent" too.
+- "Switch" gives the ticks until the handover first arrived, even if the trace had finished. It says
+  `never ran again` if none arrived, and `never` if a crash came before the switch.
+- If the destination alone crashes before the switch, the trace runs to its end at the source. If
+  the source alone crashes and no handover ever arrives, the machine is lost, whatever was copied.
