@@ -20,6 +20,7 @@ pub type Event =
   | demanded(PageNumber)
   | installed(PageNumber)
   | late_copy_ignored(PageNumber)
+  | dropped(PageNumber)
   // At the source
   | sent(PageNumber, Reason)
   | timed_out(PageNumber)
@@ -38,6 +39,7 @@ pub fn Event.description(self) -> Text {
     :demanded(page) => "destination demands page {page}"
     :installed(page) => "destination installs page {page}"
     :late_copy_ignored(page) => "destination ignores a late copy of page {page}"
+    :dropped(page) => "destination drops a stale copy of page {page}"
     :sent(page, reason) => "source sends page {page} ({reason.name})"
     :timed_out(page) => "source times out on page {page}"
     :released => "source releases its memory"

@@ -84,7 +84,7 @@ pub fn Machine.new(
 pub fn Machine.install(edit self, page: PageNumber, contents: Page) -> Bool {
   proved require page < @image.size and contents == @image[page]
 
-  @pages.install(page, contents)
+  @pages.install(page, 0, contents)
 }
 
 // Runs the next step, unless the last one is still under way or the next one's page is missing.
