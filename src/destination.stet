@@ -16,10 +16,12 @@ pub type Destination {
   pattern: Pattern? = none,
   is_pattern_sent: Bool = false,
 }
-  // A page that has arrived stays.
+  // Once the machine is here, a page that has arrived stays.
   claim every method {
     every page: PageNumber {
-      if (old @machine).pages.has(page) { @machine.pages.has(page) }
+      if (old @machine).has_arrived() and (old @machine).pages.has(page) {
+        @machine.pages.has(page)
+      }
     }
   }
 
@@ -30,19 +32,22 @@ pub fn Destination.new(take machine: Machine, timeout: Int) -> Destination {
 
 // Returns the reply. A late copy is confirmed too, since the first confirmation may have been lost.
 pub fn Destination.receive(edit self, transfer: Transfer, edit log: List<Event>) -> Notice {
-  proved require @machine.image.get(transfer.page) == transfer.contents
-  claim result == :confirm(transfer.page) and @machine.pages.has(transfer.page)
+  proved require transfer.is_true(@machine.image, @machine.steps)
+  proved require not @machine.has_arrived()
+    or transfer.version <= @machine.pages.versions.of(transfer.page)
+  claim result == :confirm(transfer.page, transfer.version)
+  claim @machine.pages.is_late(transfer.page, transfer.version)
 
-  // Each copy is logged once, and is called late exactly if the page was already here.
-  claim if (old @machine).pages.has(transfer.page) {
+  // Each copy is logged once, and is called late exactly if it was.
+  claim if (old @machine).pages.is_late(transfer.page, transfer.version) {
     log == old log + [:late_copy_ignored(transfer.page)]
   } else {
     log == old log + [:installed(transfer.page)]
   }
 
-  is_new = @machine.install(transfer.page, transfer.contents)
+  is_new = @machine.install(transfer)
   log.push(if is_new { :installed(transfer.page) } else { :late_copy_ignored(transfer.page) })
-  :confirm(transfer.page)
+  :confirm(transfer.page, transfer.version)
 }
 
 pub fn Destination.run(edit self, now: Tick, edit log: List<Event>) {

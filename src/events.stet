@@ -20,6 +20,7 @@ pub type Event =
   | demanded(PageNumber)
   | installed(PageNumber)
   | late_copy_ignored(PageNumber)
+  | handover_arrived
   | dropped(PageNumber)
   // At the source
   | sent(PageNumber, Reason)
@@ -39,6 +40,7 @@ pub fn Event.description(self) -> Text {
     :demanded(page) => "destination demands page {page}"
     :installed(page) => "destination installs page {page}"
     :late_copy_ignored(page) => "destination ignores a late copy of page {page}"
+    :handover_arrived => "destination gets the handover, and takes over the machine"
     :dropped(page) => "destination drops a stale copy of page {page}"
     :sent(page, reason) => "source sends page {page} ({reason.name})"
     :timed_out(page) => "source times out on page {page}"

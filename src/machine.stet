@@ -2,18 +2,21 @@
 import ./events { Event, Tick }
 import ./memory { Address, Page, PageNumber }
 import ./page_table { PageTable, Slot }
+import ./protocol { Handover, Transfer }
 import ./traces { Step }
 import ./unmoved
 
-pub type State = ready_at(Tick) | stalled(PageNumber) | finished
+// With pre-copy, the machine is absent until the handover arrives.
+pub type State = absent | ready_at(Tick) | stalled(PageNumber) | finished
 
 pub type Machine {
   pub readonly steps: List<Step>,
   pub readonly pages: PageTable,
-  pub readonly image: ProofOnly<List<Page>>,  // the memory that was left at the source
+  pub readonly image: ProofOnly<List<Page>>,  // the memory before the first step
+  pub readonly first_step: Size = 0,          // those before it ran at the source
   pub readonly steps_done: Size = 0,
   pub readonly reads: List<Int> = [],
-  pub readonly state: State = :ready_at(0),
+  pub readonly state: State,
   pub readonly stalls: ProofOnly<List<PageNumber>> = proof_only([]),  // the page of each so far
 }
   // Every read returns what it would have without the move.
@@ -22,26 +25,29 @@ pub type Machine {
   claim @pages.slots.size == @image.size
   claim every address: Address {
     if address.page < @image.size {
+      copied = unmoved.word_after(@image, @steps, @pages.versions.of(address.page), address)
+      current = unmoved.word_after(@image, @steps, @steps_done, address)
       is_current(
         @pages.slots[address.page],
-        @image[address.page],
+        copied,
         address,
-        unmoved.word_after(@image, @steps, @steps_done, address),
+        if @has_arrived() { current } else { copied },
       )
     }
   }
 
-  // A page is marked as changed exactly if the machine has written to it.
+  // A page is marked as changed exactly if the machine has written to it here.
   claim every page, slot in @pages.slots {
-    (slot is :changed(_)) == unmoved.has_written(@steps, @steps_done, page)
+    (slot is :changed(_)) == unmoved.has_written(@steps, @first_step, @steps_done, page)
   }
 
-  // The machine has every page that it has used.
-  claim every at in 0..@steps_done {
+  // The machine has every page that it has used here.
+  claim every at in @first_step..@steps_done {
     if @steps.get(at) is some(step) and step.page() is some(page) { @pages.has(page) }
   }
 
-  claim @steps_done <= @steps.size
+  claim @first_step <= @steps_done <= @steps.size
+  claim @has_arrived() or (@steps_done == 0 and @stalls.is_empty())
   claim if @state is :finished { @steps_done == @steps.size }
 
   // The machine only stalls on the page that its next step needs, and only if that's missing.
@@ -54,11 +60,12 @@ pub type Machine {
       or (@state is :stalled(page) and not @pages.has(page) and @stalls == old @stalls + [page])
   }
 
-// Whether the slot has the expected word if it's here, and the original has it unless it's changed.
-spec fn is_current(slot: Slot, original: Page, address: Address, expected: Int) -> Bool {
+// Whether the slot has the expected word if it's here, and the source's copy has it unless it's
+// changed.
+spec fn is_current(slot: Slot, copied: Int, address: Address, expected: Int) -> Bool {
   match slot {
-    :missing => original[address.word] == expected
-    :clean(contents) => contents[address.word] == expected and original[address.word] == expected
+    :missing => copied == expected
+    :clean(contents) => contents[address.word] == expected and copied == expected
     :changed(contents) => contents[address.word] == expected
   }
 }
@@ -66,25 +73,47 @@ spec fn is_current(slot: Slot, original: Page, address: Address, expected: Int) 
 // Whether the machine has stalled on the page, and has reached a step at this position that needs
 // it.
 pub spec fn Machine.has_stalled_on(self, page: PageNumber, at: Size) -> Bool {
-  @stalls.has(page) and at <= @steps_done and @steps.get(at) is some(step) and step.page() == page
+  @stalls.has(page)
+    and @first_step <= at <= @steps_done
+    and @steps.get(at) is some(step)
+    and step.page() == page
 }
 
 pub fn Machine.new(
   take steps: List<Step>,
   page_count: Size,
   image: ProofOnly<List<Page>>,
+  has_arrived: Bool = true,
 ) -> Machine {
   proved require image.size == page_count
   claim result.stalls.is_empty()
 
-  Machine { steps, pages: PageTable(page_count), image }
+  state: State = if has_arrived { :ready_at(0) } else { :absent }
+  Machine { steps, pages: PageTable(page_count), image, state }
 }
 
-// Returns false for a late copy of a page that's already here.
-pub fn Machine.install(edit self, page: PageNumber, contents: Page) -> Bool {
-  proved require page < @image.size and contents == @image[page]
+pub fn Machine.has_arrived(self) -> Bool { @state is not :absent }
 
-  @pages.install(page, 0, contents)
+// Returns false for a late copy.
+pub fn Machine.install(edit self, transfer: Transfer) -> Bool {
+  proved require transfer.is_true(@image, @steps)
+  proved require not @has_arrived() or transfer.version <= @pages.versions.of(transfer.page)
+
+  @pages.install(transfer.page, transfer.version, transfer.contents)
+}
+
+// Carries on from where the source stopped. A repeat of the handover does nothing.
+pub fn Machine.take_over(edit self, handover: Handover, now: Tick, edit log: List<Event>) {
+  proved require handover.is_true(@image, @steps)
+  proved require every page: PageNumber { @pages.versions.of(page) <= handover.versions.of(page) }
+
+  if @has_arrived() { return }
+  log.push(:handover_arrived)
+  @pages.drop_stale(handover.versions, edit log)
+  @first_step = handover.steps_done
+  @steps_done = handover.steps_done
+  @reads = handover.reads
+  @state = if handover.ticks_left is some(ticks) { :ready_at(now + ticks) } else { :finished }
 }
 
 // Runs the next step, unless the last one is still under way or the next one's page is missing.
@@ -92,7 +121,7 @@ pub fn Machine.run(edit self, now: Tick, edit log: List<Event>) {
   match @state {
     :ready_at(tick) => if now < tick { return }
     :stalled(page) => if @pages.has(page) { log.push(:stall_ended) } else { return }
-    :finished => return
+    :absent | :finished => return
   }
 
   step = @steps.get(@steps_done) else {
@@ -117,9 +146,10 @@ pub fn Machine.run(edit self, now: Tick, edit log: List<Event>) {
   log.push(:ran(step))
 }
 
-// Returns the page that the machine is waiting for, or else the one that its last step used.
+// Returns the page that the machine is waiting for, or else the one that its last step here used.
 pub fn Machine.latest_page(self) -> PageNumber? {
   if @state is :stalled(page) { return page }
+  if @steps_done == @first_step { return none }
   (try @steps.get(@steps_done - 1)).page()
 }
 

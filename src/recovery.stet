@@ -59,11 +59,11 @@ spec fn is_true(loss: Loss, end: Simulation) -> Bool {
   }
 }
 
-// How many pages the trace has written to so far.
+// How many pages the trace has written to at the destination.
 spec fn written_count(end: Simulation) -> Int {
   machine = end.destination.machine
   range_list(0, machine.image.size)
-    .count(page => unmoved.has_written(machine.steps, machine.steps_done, page))
+    .count(page => unmoved.has_written(machine.steps, machine.first_step, machine.steps_done, page))
 }
 
 // How many pages the destination lacks.

@@ -45,7 +45,7 @@ pub type Simulation {
 
   // A page is only confirmed once the destination has it.
   claim every packet in @notices.packets.items() {
-    if packet.message is :confirm(page) { @destination.machine.pages.has(page) }
+    if packet.message is :confirm(page, _) { @destination.machine.pages.has(page) }
   }
 
   claim @source.statuses.size == @destination.machine.image.size

@@ -89,7 +89,7 @@ pub fn Source.receive(edit self, notice: Notice, edit log: List<Event>) {
   }
 
   claim @statuses
-    == if notice is :confirm(page) {
+    == if notice is :confirm(page, _) {
       (old @statuses).with_item_at(page, :confirmed)
     } else {
       old @statuses
@@ -97,7 +97,7 @@ pub fn Source.receive(edit self, notice: Notice, edit log: List<Event>) {
 
   match notice {
     :demand(demand) => @record(demand)
-    :confirm(page) => @confirm(page, edit log)
+    :confirm(page, _) => @confirm(page, edit log)
     :hint(pattern) => @planner.follow(pattern)
   }
 }
@@ -208,7 +208,7 @@ pub fn Source.send(edit self, now: Tick, edit log: List<Event>) -> Transfer? {
   @planner.remove(page)
   @timers.push_back(Timer { page, due: now + @timeout })
   log.push(:sent(page, reason))
-  Transfer { page, contents: @pages[page] }
+  Transfer { page, version: 0, contents: @pages[page] }
 }
 
 fn Source.choose(edit self) -> (PageNumber, Reason)? {

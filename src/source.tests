@@ -44,7 +44,7 @@ test "a demanded page goes ahead of those that were predicted earlier" {
 test "only unconfirmed pages are sent again, and only after the timeout" {
   var source = source_of(3)
   _ = source.drain(0)
-  _ = source.hear([:confirm(1), demand_for(1)])
+  _ = source.hear([:confirm(1, 0), demand_for(1)])
   expect source.drain(timeout - 1) == []
   expect source.drain(timeout) == [0, 2]
 }
@@ -60,9 +60,9 @@ test "a page that's demanded in flight goes first if that copy is lost" {
 test "repeated confirmations don't release the memory early, or twice" {
   var source = source_of(2)
   _ = source.drain(0)
-  expect source.hear([:confirm(0), :confirm(0)]) == []
+  expect source.hear([:confirm(0, 0), :confirm(0, 0)]) == []
   expect source.pages == memory.initial(2)
-  expect source.hear([:confirm(1), :confirm(1), demand_for(0)]) == [:released]
+  expect source.hear([:confirm(1, 0), :confirm(1, 0), demand_for(0)]) == [:released]
   expect source.pages.is_empty()
   expect source.drain(timeout) == []
 }
@@ -84,7 +84,7 @@ test "no call takes longer because many demands are on record" {
     source.receive(:hint(Pattern { serial: page_count - page, latest: page, runs: [] }), edit log)
     expect source.send(timeout, edit log)?.page == page
     source.lose_connection()
-    source.receive(:confirm(page), edit log)
+    source.receive(:confirm(page, 0), edit log)
   }
 
   expect source.has_released()

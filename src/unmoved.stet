@@ -27,11 +27,11 @@ pub spec fn reads(image: [Page], steps: [Step], done: Int) -> [Int] {
   }
 }
 
-// Whether one of the first `done` steps writes to the page.
-pub spec fn has_written(steps: [Step], done: Int, page: Int) -> Bool {
+// Whether one of the steps in `first..done` writes to the page.
+pub spec fn has_written(steps: [Step], first: Size, done: Int, page: Int) -> Bool {
   decreases done
 
-  if done <= 0 { return false }
+  if done <= first { return false }
   if steps.get(done - 1) is some(:write(address, _)) and address.page == page { return true }
-  has_written(steps, done - 1, page)
+  has_written(steps, first, done - 1, page)
 }
