@@ -12,11 +12,12 @@ pub type Host = source | destination
 pub type Reason = demanded | predicted | background
 
 pub type Event =
-  // At the destination
+  // At either host
   | ran(Step)
+  | trace_finished
+  // At the destination
   | stalled(PageNumber)
   | stall_ended
-  | trace_finished
   | demanded(PageNumber)
   | installed(PageNumber)
   | late_copy_ignored(PageNumber)

@@ -10,7 +10,7 @@ import ./unmoved
 pub type State = absent | ready_at(Tick) | stalled(PageNumber) | finished
 
 pub type Machine {
-  pub readonly steps: List<Step>,
+  pub readonly steps: Frozen<List<Step>>,
   pub readonly pages: PageTable,
   pub readonly image: ProofOnly<List<Page>>,  // the memory before the first step
   pub readonly first_step: Size = 0,          // those before it ran at the source
@@ -80,7 +80,7 @@ pub spec fn Machine.has_stalled_on(self, page: PageNumber, at: Size) -> Bool {
 }
 
 pub fn Machine.new(
-  take steps: List<Step>,
+  take steps: Frozen<List<Step>>,
   page_count: Size,
   image: ProofOnly<List<Page>>,
   has_arrived: Bool = true,
@@ -142,7 +142,7 @@ pub fn Machine.run(edit self, now: Tick, edit log: List<Event>) {
   }
 
   @steps_done += 1
-  @state = :ready_at(now + duration(step))
+  @state = :ready_at(now + step.duration())
   log.push(:ran(step))
 }
 
@@ -160,8 +160,4 @@ fn Machine.stall(edit self, page: PageNumber, edit log: List<Event>) {
   @state = :stalled(page)
   @stalls = proof_only(@stalls + [page])
   log.push(:stalled(page))
-}
-
-fn duration(step: Step) -> Int {
-  if step is :compute(ticks) { ticks } else { 1 }
 }

@@ -1,7 +1,12 @@
 import ./versions { Versions }
 
 fn machine_for(steps: Str, has_arrived: Bool = true) -> Machine {
-  Machine(traces.parse("pages 3\n{steps}").steps, 3, proof_only(memory.initial(3)), has_arrived)
+  Machine(
+    Frozen.of(traces.parse("pages 3\n{steps}").steps),
+    3,
+    proof_only(memory.initial(3)),
+    has_arrived,
+  )
 }
 
 fn first_copy(page: PageNumber) -> Transfer {

@@ -41,7 +41,7 @@ pub fn judge(end: Simulation) -> Verdict {
 // The source's copy doesn't count after any write, even of a value that was already there.
 spec fn can_run_on(end: Simulation, host: Host) -> Bool {
   not end.crashed.has(host) and match host {
-    :source => not end.source.pages.is_empty() and written_count(end) == 0
+    :source => not end.source.original.pages.is_empty() and written_count(end) == 0
     :destination => absent_count(end) == 0
   }
 }
@@ -54,7 +54,7 @@ spec fn is_true(loss: Loss, end: Simulation) -> Bool {
       is_source_down and not is_destination_down and count == absent_count(end)
     :changed(count) =>
       is_destination_down and not is_source_down and count == written_count(end) and count > 0
-    :released => is_destination_down and not is_source_down and end.source.pages.is_empty()
+    :released => is_destination_down and not is_source_down and end.source.original.pages.is_empty()
     :both_hosts => is_source_down and is_destination_down
   }
 }
@@ -83,7 +83,7 @@ spec fn has_every_word(end: Simulation, host: Host) -> Bool {
 
 spec fn word_on(end: Simulation, host: Host, address: Address) -> Int? {
   match host {
-    :source => (try end.source.pages.get(address.page))[address.word]
+    :source => (try end.source.original.pages.get(address.page))[address.word]
     :destination => match try end.destination.machine.pages.slots.get(address.page) {
       :missing => none
       :clean(contents) | :changed(contents) => contents[address.word]

@@ -5,6 +5,7 @@ import ./events { Event, Host, Tick }
 import ./machine { Machine }
 import ./memory { Page }
 import ./network { Channel, Conditions }
+import ./original { Original }
 import ./outages { Outage, Schedule }
 import ./planner { Lookahead }
 import ./protocol { Notice, Transfer }
@@ -38,7 +39,7 @@ pub type Simulation {
   is_connected: Bool = true,
 }
   // Every page that the source holds or has sent is as it was when the move began.
-  claim @source.has_released() or @source.pages == @destination.machine.image
+  claim @source.has_released() or @source.original.pages == @destination.machine.image
   claim every packet in @transfers.packets.items() {
     @destination.machine.image.get(packet.message.page) == packet.message.contents
   }
@@ -82,7 +83,7 @@ pub fn run(
   }
 
   // However the run ends, the source has all of its memory if the destination lacks any.
-  claim result.source.pages == image or result.destination.machine.pages.missing_count == 0
+  claim result.source.original.pages == image or result.destination.machine.pages.missing_count == 0
 
   // The verdict on recovery is stated against these, so they have to be the ones that were given.
   claim result.destination.machine.image == image and result.destination.machine.steps == steps
@@ -103,9 +104,14 @@ pub fn run(
 fn Simulation.new(image: [Page], steps: [Step], settings: Settings) -> Simulation {
   // The timeouts are the longest that an answer can take, so they only expire after a loss.
   round_trip = settings.conditions.longest_round_trip()
-  moved = Machine(steps, image.size, proof_only(image))
+  shared_steps = Frozen.of(copy steps)
+  moved = Machine(shared_steps, image.size, proof_only(image))
   Simulation {
-    source: Source(image, timeout: round_trip, lookahead: settings.lookahead),
+    source: Source(
+      Original(shared_steps, image),
+      timeout: round_trip,
+      lookahead: settings.lookahead,
+    ),
     destination: Destination(moved, timeout: round_trip + settings.page_interval),
     upcoming_crashes: Deque.of(settings.crashes.sorted_by(crash => crash.at)),
     transfers: Channel(settings.conditions, random.stream(settings.seed, 0)),

@@ -77,7 +77,7 @@ test "after the source crashes, the machine runs on the pages that were sent" {
 test "after the destination crashes, the machine stops and the source keeps its memory" {
   outcome = play("pages 9\nread 0 1\nread 0 2", crashing(:destination, 6))
   expect outcome.end.destination.machine.reads == [1]
-  expect outcome.end.source.pages == memory.initial(9)
+  expect outcome.end.source.original.pages == memory.initial(9)
 }
 
 test "a move doesn't resume if a host crashed during the break" {

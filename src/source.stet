@@ -1,7 +1,8 @@
 // The rules of the machine's old host. It sends each page until the destination confirms it.
 import sorted { SortedMap }
 import ./events { Event, Reason, Tick }
-import ./memory { Page, PageNumber }
+import ./memory { PageNumber }
+import ./original { Original }
 import ./planner { Lookahead, Planner }
 import ./protocol { Demand, Notice, Transfer }
 
@@ -10,7 +11,7 @@ pub type Status = waiting | in_flight | confirmed
 type Timer { page: PageNumber, due: Tick }
 
 pub type Source {
-  pub readonly pages: List<Page>,
+  pub readonly original: Original,
   pub readonly statuses: List<Status>,
   pub readonly unconfirmed_count: Size,
   pub readonly demands: Map<PageNumber, Size> = Map(),  // the step of each, until it's confirmed
@@ -20,7 +21,8 @@ pub type Source {
   timeout: Int,
 }
   claim @unconfirmed_count == @statuses.count(status => status is not :confirmed)
-  claim @pages.size == if @unconfirmed_count == 0 { 0 } else { @statuses.size }
+  claim @statuses.size == @original.image.size
+  claim @original.pages.size == if @unconfirmed_count == 0 { 0 } else { @statuses.size }
   claim every page, _ in @demands { page < @statuses.size }
   claim @urgent.is_valid()
   claim every step: Size {
@@ -41,7 +43,7 @@ pub type Source {
 
   // The source keeps everything until all pages are confirmed.
   claim every method {
-    @pages == old @pages or every status in @statuses { status is :confirmed }
+    @original.pages == old @original.pages or every status in @statuses { status is :confirmed }
   }
 
   // Only a notice can demand a page or confirm one.
@@ -58,12 +60,13 @@ pub type Source {
   }
 
 // `timeout` is how long to wait for a page's confirmation before sending it again.
-pub fn Source.new(take pages: List<Page>, timeout: Int, lookahead: Lookahead) -> Source {
+pub fn Source.new(take original: Original, timeout: Int, lookahead: Lookahead) -> Source {
+  proved require original.pages.size == original.image.size
   claim result.demands.is_empty()
 
-  page_count = pages.size
+  page_count = original.pages.size
   Source {
-    pages,
+    original,
     statuses: List.filled(page_count, Status.waiting),
     unconfirmed_count: page_count,
     planner: Planner(page_count, lookahead),
@@ -118,7 +121,7 @@ fn Source.confirm(edit self, page: PageNumber, edit log: List<Event>) {
   if @demands.swap_remove(page) is some(step) { _ = @urgent.remove((step, page)) }
   @planner.remove(page)
   if @unconfirmed_count == 0 {
-    @pages = []
+    @original.release()
     @timers.clear()
     log.push(:released)
   }
@@ -192,7 +195,7 @@ pub fn Source.send(edit self, now: Tick, edit log: List<Event>) -> Transfer? {
     @statuses == old @statuses
   }
 
-  claim if result is some(sent) { (old @pages).get(sent.page) == sent.contents }
+  claim if result is some(sent) { sent == @original.copy_of(sent.page) }
 
   // Each copy is logged once, and is called demanded exactly if it was.
   claim match result {
@@ -208,7 +211,7 @@ pub fn Source.send(edit self, now: Tick, edit log: List<Event>) -> Transfer? {
   @planner.remove(page)
   @timers.push_back(Timer { page, due: now + @timeout })
   log.push(:sent(page, reason))
-  Transfer { page, version: 0, contents: @pages[page] }
+  @original.copy_of(page)
 }
 
 fn Source.choose(edit self) -> (PageNumber, Reason)? {

@@ -3,7 +3,7 @@ import ./patterns { Pattern, Run }
 const timeout = 10
 
 fn source_of(page_count: Size) -> Source {
-  Source(memory.initial(page_count), timeout, lookahead: 4)
+  Source(Original(Frozen.of([]), memory.initial(page_count)), timeout, lookahead: 4)
 }
 
 fn Source.hear(edit self, notices: [Notice]) -> List<Event> {
@@ -61,9 +61,9 @@ test "repeated confirmations don't release the memory early, or twice" {
   var source = source_of(2)
   _ = source.drain(0)
   expect source.hear([:confirm(0, 0), :confirm(0, 0)]) == []
-  expect source.pages == memory.initial(2)
+  expect source.original.pages == memory.initial(2)
   expect source.hear([:confirm(1, 0), :confirm(1, 0), demand_for(0)]) == [:released]
-  expect source.pages.is_empty()
+  expect source.original.pages.is_empty()
   expect source.drain(timeout) == []
 }
 

@@ -30,6 +30,10 @@ pub fn Step.page(self) -> PageNumber? {
   }
 }
 
+pub fn Step.duration(self) -> Int {
+  if self is :compute(ticks) { ticks } else { 1 }
+}
+
 // Returns the step as a trace spells it.
 pub fn Step.line(self) -> Text {
   match self {
