@@ -26,6 +26,8 @@ pub type Event =
   // At the source
   | sent(PageNumber, Reason)
   | timed_out(PageNumber)
+  | switched
+  | handover_sent
   | released
   // Faults
   | paused
@@ -45,6 +47,8 @@ pub fn Event.description(self) -> Text {
     :dropped(page) => "destination drops a stale copy of page {page}"
     :sent(page, reason) => "source sends page {page} ({reason.name})"
     :timed_out(page) => "source times out on page {page}"
+    :switched => "source stops the machine for the switch"
+    :handover_sent => "source sends the handover"
     :released => "source releases its memory"
     :paused => "connection breaks, and the move pauses"
     :resumed => "connection is back, and the move resumes"

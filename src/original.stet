@@ -81,12 +81,17 @@ fn Original.finish_if_due(edit self, now: Tick, edit log: List<Event>) {
 // Returns what the destination needs to carry on from this tick. A trace that ends at it has
 // finished.
 pub fn Original.stop(edit self, now: Tick, edit log: List<Event>) -> Handover {
-  claim result.is_true(@image, @steps)
-  claim result.steps_done == @steps_done and result.versions == @versions
+  claim @is_described_by(result)
 
   @finish_if_due(now, edit log)
   ticks_left = @ready_at.map(tick => Int(tick - now))
   Handover { versions: @versions, steps_done: @steps_done, reads: @reads, ticks_left }
+}
+
+pub spec fn Original.is_described_by(self, handover: Handover) -> Bool {
+  handover.is_true(@image, @steps)
+    and handover.steps_done == @steps_done
+    and handover.versions == @versions
 }
 
 pub fn Original.copy_of(self, page: PageNumber) -> Transfer {

@@ -1,5 +1,5 @@
 // Chooses the next page to copy when none is demanded. It tries the pages ahead of each recent run,
-// and then spreads out from the page that the machine touched last.
+// and then spreads out from the page that the machine touched last. Before the switch, it sweeps.
 import bitset { BitSet }
 import sorted { SortedMap }
 import ./events { Reason }
@@ -20,6 +20,7 @@ pub type Planner {
   lookahead: Lookahead,
   pattern: Pattern? = none,
   searches: List<Search> = [],  // one for each of the pattern's runs
+  sweep_from: Int = 0,
 }
   claim @ordered.is_valid()
   claim every page: Int { @ordered.has(page) == @waiting.has(page) }
@@ -89,6 +90,19 @@ pub fn Planner.propose(edit self) -> (PageNumber, Reason)? {
   latest = @pattern?.latest else return (try @nearest(0), :background)
   page = try @nearest(latest)
   (page, if (page - latest).abs() <= @lookahead { :predicted } else { :background })
+}
+
+// Returns the next waiting page upward, wrapping round, for the caller to send and remove.
+pub fn Planner.sweep(edit self) -> PageNumber? {
+  claim identical(@waiting, old @waiting)
+  claim if result is some(found) { @waiting.has(found) }
+  claim if result is none {
+    every page: Int { not @waiting.has(page) }
+  }
+
+  next = try (@ordered.iter().at_least(@sweep_from).first()?.key else @nearest(0))
+  @sweep_from = next + 1
+  next
 }
 
 // The runs take turns: the first page ahead of every run, then the second, and so on.

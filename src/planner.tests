@@ -125,3 +125,15 @@ test "a run that goes on isn't searched again" {
     expect planner.propose() is none
   }
 }
+
+test "a sweep goes on upward past a page that's waiting again, and wraps round to it" {
+  var planner = Planner(4, lookahead: 4), order = List<PageNumber>()
+  planner.remove(2)
+  while planner.sweep() is some(page) {
+    planner.remove(page)
+    order.push(page)
+    if order.size == 2 { planner.add(each(0, 1)) }
+  }
+
+  expect order is [0, 1, 3, 0 | 1]
+}

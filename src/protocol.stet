@@ -41,4 +41,4 @@ pub spec fn Handover.is_true(self, image: [Page], steps: [Step]) -> Bool {
 pub data Demand { page: PageNumber, step: Size }
 
 // From the destination to the source.
-pub type Notice = demand(Demand) | confirm(PageNumber, Version) | hint(Pattern)
+pub type Notice = demand(Demand) | confirm(PageNumber, Version) | hint(Pattern) | took_over

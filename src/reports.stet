@@ -52,7 +52,14 @@ pub fn Tally.record(edit self, now: Tick, event: Event) {
     :trace_finished => @trace_finished_at = now
     :released => @released_at = now
     :crashed(host) => @crashes.push(Crash { host, at: now })
-    :ran(_) | :demanded(_) | :installed(_) | :handover_arrived | :dropped(_) | :timed_out(_) => {}
+    :ran(_)
+      | :demanded(_)
+      | :installed(_)
+      | :handover_arrived
+      | :dropped(_)
+      | :timed_out(_)
+      | :switched
+      | :handover_sent => {}
   }
 }
 

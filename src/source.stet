@@ -1,17 +1,25 @@
-// The rules of the machine's old host. It sends each page until the destination confirms it.
+// The rules of the machine's old host. It sends each page until the destination confirms it. With
+// pre-copy, it also runs the machine at first, and then hands it over.
 import sorted { SortedMap }
 import ./events { Event, Reason, Tick }
 import ./memory { PageNumber }
 import ./original { Original }
 import ./planner { Lookahead, Planner }
-import ./protocol { Demand, Notice, Transfer }
+import ./protocol { Demand, Handover, Notice, Transfer }
+import ./versions { Version }
 
+// Of a page's current copy.
 pub type Status = waiting | in_flight | confirmed
 
-type Timer { page: PageNumber, due: Tick }
+// The phase only goes forward. It's `handed_over` once the handover has been answered.
+pub type Phase = running | handing_over(Frozen<Handover>) | handed_over
+
+type Timer { page: PageNumber, version: Version, due: Tick }
 
 pub type Source {
   pub readonly original: Original,
+  pub readonly phase: Phase,
+  handover_due: Tick,  // when to switch, and then when to repeat the handover
   pub readonly statuses: List<Status>,
   pub readonly unconfirmed_count: Size,
   pub readonly demands: Map<PageNumber, Size> = Map(),  // the step of each, until it's confirmed
@@ -22,7 +30,9 @@ pub type Source {
 }
   claim @unconfirmed_count == @statuses.count(status => status is not :confirmed)
   claim @statuses.size == @original.image.size
-  claim @original.pages.size == if @unconfirmed_count == 0 { 0 } else { @statuses.size }
+  claim @original.pages.size
+    == if @unconfirmed_count == 0 and @phase is :handed_over { 0 } else { @statuses.size }
+  claim if @phase is :handing_over(handover) { @original.is_described_by(handover) }
   claim every page, _ in @demands { page < @statuses.size }
   claim @urgent.is_valid()
   claim every step: Size {
@@ -37,18 +47,28 @@ pub type Source {
   }
   claim every page, status in @statuses {
     if status is :in_flight {
-      any timer in @timers.items() { timer.page == page }
+      any timer in @timers.items() {
+        timer.page == page and timer.version == @original.versions.of(page)
+      }
     }
   }
 
-  // The source keeps everything until all pages are confirmed.
-  claim every method {
-    @original.pages == old @original.pages or every status in @statuses { status is :confirmed }
+  // The source keeps everything until the handover is answered and all pages are confirmed.
+  claim every method except [run] {
+    @original.pages == old @original.pages
+      or (@phase is :handed_over and every status in @statuses { status is :confirmed })
   }
 
-  // Only a notice can demand a page or confirm one.
+  // Once the machine has stopped here, it never runs here again.
+  claim every method { (old self).is_running() or not @is_running() }
+  claim every method except [run] {
+    @original.steps_done == old @original.steps_done
+      and @original.versions == old @original.versions
+  }
+
+  // Only a notice can demand a page or confirm one, and only a write can undo a confirmation.
   claim every method except [receive, record, confirm] { identical(@demands, old @demands) }
-  claim every method except [receive, confirm] {
+  claim every method except [receive, confirm, run] {
     @statuses.size == old @statuses.size and every page, status in @statuses {
       (status is :confirmed) == ((old @statuses)[page] is :confirmed)
     }
@@ -59,14 +79,22 @@ pub type Source {
     every page, _ in old @demands { @has_heard_demand(page) }
   }
 
-// `timeout` is how long to wait for a page's confirmation before sending it again.
-pub fn Source.new(take original: Original, timeout: Int, lookahead: Lookahead) -> Source {
+// `timeout` is how long to wait for an answer before sending a page or the handover again.
+// `precopy` is the tick of the switch. With 0, the machine is at the destination already.
+pub fn Source.new(
+  take original: Original,
+  timeout: Int,
+  lookahead: Lookahead,
+  precopy: Tick = 0,
+) -> Source {
   proved require original.pages.size == original.image.size
   claim result.demands.is_empty()
 
   page_count = original.pages.size
   Source {
     original,
+    phase: if precopy > 0 { :running } else { :handed_over },
+    handover_due: precopy,
     statuses: List.filled(page_count, Status.waiting),
     unconfirmed_count: page_count,
     planner: Planner(page_count, lookahead),
@@ -75,10 +103,13 @@ pub fn Source.new(take original: Original, timeout: Int, lookahead: Lookahead) -
 }
 
 pub fn Source.has_released(self) -> Bool {
-  claim result == every status in @statuses { status is :confirmed }
+  claim result == (@phase is :handed_over and every status in @statuses { status is :confirmed })
 
-  @unconfirmed_count == 0
+  @unconfirmed_count == 0 and @phase is :handed_over
 }
+
+// Whether the switch is yet to come, even if the trace has finished.
+pub fn Source.is_running(self) -> Bool { @phase is :running }
 
 // Whether a demand for the page is on record, or no longer needs to be.
 pub spec fn Source.has_heard_demand(self, page: PageNumber) -> Bool {
@@ -92,7 +123,7 @@ pub fn Source.receive(edit self, notice: Notice, edit log: List<Event>) {
   }
 
   claim @statuses
-    == if notice is :confirm(page, _) {
+    == if notice is :confirm(page, version) and version == @original.versions.of(page) {
       (old @statuses).with_item_at(page, :confirmed)
     } else {
       old @statuses
@@ -100,7 +131,8 @@ pub fn Source.receive(edit self, notice: Notice, edit log: List<Event>) {
 
   match notice {
     :demand(demand) => @record(demand)
-    :confirm(page, _) => @confirm(page, edit log)
+    :confirm(page, version) => @confirm(page, version, edit log)
+    :took_over => @end_handover(edit log)
     :hint(pattern) => @planner.follow(pattern)
   }
 }
@@ -114,17 +146,67 @@ fn Source.record(edit self, demand: Demand) {
   if @statuses[page] is :waiting { _ = @urgent.put((step, page), ()) }
 }
 
-fn Source.confirm(edit self, page: PageNumber, edit log: List<Event>) {
-  if @statuses[page] is :confirmed { return }
+fn Source.confirm(edit self, page: PageNumber, version: Version, edit log: List<Event>) {
+  if @statuses[page] is :confirmed or version != @original.versions.of(page) { return }
   @statuses[page] = :confirmed
   @unconfirmed_count -= 1
   if @demands.swap_remove(page) is some(step) { _ = @urgent.remove((step, page)) }
   @planner.remove(page)
-  if @unconfirmed_count == 0 {
-    @original.release()
-    @timers.clear()
-    log.push(:released)
+  if @unconfirmed_count == 0 and @phase is :handed_over {
+    release(edit @original, edit @timers, edit log)
   }
+}
+
+fn Source.end_handover(edit self, edit log: List<Event>) {
+  if @phase is not :handing_over(_) { return }
+  @phase = :handed_over
+  if @unconfirmed_count == 0 { release(edit @original, edit @timers, edit log) }
+}
+
+fn release(edit original: Original, edit timers: Deque<Timer>, edit log: List<Event>) {
+  original.release()
+  timers.clear()
+  log.push(:released)
+}
+
+// Call this only when the connection is up and neither host has crashed. It switches if that's due,
+// and returns the handover if it's time to send it.
+pub fn Source.hand_over(edit self, now: Tick, edit log: List<Event>) -> Frozen<Handover>? {
+  claim @is_running()
+    == ((old self).is_running() and now < old @handover_due and @unconfirmed_count > 0)
+  claim if result is some(sent) { not @is_running() and @original.is_described_by(sent) }
+
+  if @is_running() and (now >= @handover_due or @unconfirmed_count == 0) {
+    @phase = :handing_over(Frozen.of(@original.stop(now, edit log)))
+    @handover_due = now
+    log.push(:switched)
+  }
+
+  :handing_over(handover) = @phase else return none
+  if now < @handover_due { return none }
+  @handover_due = now + @timeout
+  log.push(:handover_sent)
+  handover
+}
+
+pub fn Source.next_handover(self) -> Tick? {
+  if @phase is :handed_over { none } else { @handover_due }
+}
+
+// Runs the machine, unless it has stopped. A page that it writes to has to be sent again.
+pub fn Source.run(edit self, now: Tick, edit log: List<Event>) {
+  claim if not @is_running() { identical(self, old self) and log == old log }
+
+  if not @is_running() { return }
+  page = @original.run(now, edit log) else return
+  if @statuses[page] is :confirmed { @unconfirmed_count += 1 }
+  @statuses[page] = :waiting
+  if @demands.get(page) is some(step) { _ = @urgent.put((step, page), ()) }
+  @planner.add(page)
+}
+
+pub fn Source.next_step(self) -> Tick? {
+  if @is_running() { @original.ready_at } else { none }
 }
 
 // Gives up on the copies that should have been confirmed by this tick, so that they're sent again.
@@ -135,27 +217,29 @@ pub fn Source.expire(edit self, now: Tick, edit log: List<Event>) {
 
   while @timers.first() is some(timer) and timer.due <= now {
     page = timer.page
-    if @requeue(page) { log.push(:timed_out(page)) }
+    if @requeue(page, timer.version) { log.push(:timed_out(page)) }
     @timers.pop_front()
   }
 }
 
-// The source can't know which of the pages in flight got through, so it will send them all again.
+// The source can't know which of the pages in flight got through, so it will send them all again,
+// along with a handover that hasn't been answered.
 pub fn Source.lose_connection(edit self) {
   claim @statuses.size == old @statuses.size
   claim every page, status in old @statuses {
     @statuses[page] == if status is :confirmed { Status.confirmed } else { Status.waiting }
   }
 
+  if not @is_running() { @handover_due = 0 }
   while @timers.first() is some(timer) {
-    _ = @requeue(timer.page)
+    _ = @requeue(timer.page, timer.version)
     @timers.pop_front()
   }
 }
 
-// Returns false if the page has been confirmed meanwhile.
-fn Source.requeue(edit self, page: PageNumber) -> Bool {
-  if @statuses[page] is not :in_flight { return false }
+// Returns false if the page has been confirmed meanwhile, or that copy is stale.
+fn Source.requeue(edit self, page: PageNumber, version: Version) -> Bool {
+  if @statuses[page] is not :in_flight or version != @original.versions.of(page) { return false }
   @statuses[page] = :waiting
   if @demands.get(page) is some(step) { _ = @urgent.put((step, page), ()) }
   @planner.add(page)
@@ -209,13 +293,14 @@ pub fn Source.send(edit self, now: Tick, edit log: List<Event>) -> Transfer? {
   @statuses[page] = :in_flight
   if @demands.get(page) is some(step) { _ = @urgent.remove((step, page)) }
   @planner.remove(page)
-  @timers.push_back(Timer { page, due: now + @timeout })
+  @timers.push_back(Timer { page, version: @original.versions.of(page), due: now + @timeout })
   log.push(:sent(page, reason))
   @original.copy_of(page)
 }
 
 fn Source.choose(edit self) -> (PageNumber, Reason)? {
   if @newest_urgent() is some(page) { return (page, :demanded) }
+  if @is_running() { return (try @planner.sweep(), :background) }
   @planner.propose()
 }
 

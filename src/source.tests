@@ -1,4 +1,5 @@
 import ./patterns { Pattern, Run }
+import ./traces
 
 const timeout = 10
 
@@ -88,4 +89,60 @@ test "no call takes longer because many demands are on record" {
   }
 
   expect source.has_released()
+}
+
+fn running_source(input: Str, precopy: Tick) -> Source {
+  given = traces.parse(input)
+  original = Original(Frozen.of(given.steps), memory.initial(given.page_count))
+  Source(original, timeout, lookahead: 4, precopy: precopy)
+}
+
+fn Source.events_at(edit self, now: Tick) -> List<Event> {
+  var log = List<Event>()
+  _ = @hand_over(now, edit log)
+  @run(now, edit log)
+  log
+}
+
+test "a stale copy's confirmation and timeout count for nothing" {
+  var source = running_source("pages 2\nwrite 0 0 0\nwrite 1 0 100", precopy: 99)
+  expect source.drain(0) == [0, 1]
+  _ = source.hear([:confirm(1, 0)])
+  for now in [1, 2] { expect source.events_at(now) is [:ran(_)] }
+  expect source.drain(2) == [0, 1]
+  _ = source.hear([:confirm(0, 0), :confirm(1, 0)])
+  expect source.drain(timeout + 1) == []
+  expect source.drain(timeout + 2) == [0, 1]
+}
+
+test "the handover is repeated after each timeout or break, until it's answered" {
+  var source = running_source("pages 1\ncompute 1\ncompute 1", precopy: 1)
+  expect source.events_at(0) is [:ran(_)]
+  expect source.events_at(1) == [:switched, :handover_sent]
+  expect source.events_at(timeout) == []
+  expect source.events_at(timeout + 1) == [:handover_sent]
+  source.lose_connection()
+  expect source.events_at(timeout + 2) == [:handover_sent]
+  _ = source.hear([:took_over])
+  source.lose_connection()
+  expect source.events_at(99) == []
+}
+
+test "the memory is kept until both the handover and the pages are confirmed" {
+  (first, second) =
+    each<(Notice, Notice)>((:took_over, :confirm(0, 0)), (:confirm(0, 0), :took_over))
+  var source = running_source("pages 1", precopy: 1)
+  _ = source.drain(0)
+  _ = source.events_at(1)
+  expect source.hear([first, first]) == [] and source.original.pages == memory.initial(1)
+  expect source.hear([second, second, first]) == [:released]
+}
+
+test "the switch comes early once every page is confirmed" {
+  var source = running_source("pages 1\ncompute 50", precopy: 99)
+  _ = source.events_at(0)
+  _ = source.drain(0)
+  expect source.events_at(1) == []
+  expect source.hear([:confirm(0, 0)]) == []
+  expect source.events_at(2) == [:switched, :handover_sent]
 }
