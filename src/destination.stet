@@ -4,7 +4,7 @@ import ./events { Event, Tick }
 import ./machine { Machine }
 import ./memory { PageNumber }
 import ./patterns { Detector, Pattern }
-import ./protocol { Demand, Notice, Transfer }
+import ./protocol { Demand, Handover, Notice, Transfer }
 
 type SentDemand { page: PageNumber, repeat_at: Tick }
 
@@ -48,6 +48,24 @@ pub fn Destination.receive(edit self, transfer: Transfer, edit log: List<Event>)
   is_new = @machine.install(transfer)
   log.push(if is_new { :installed(transfer.page) } else { :late_copy_ignored(transfer.page) })
   :confirm(transfer.page, transfer.version)
+}
+
+// Returns the reply. A repeat is answered too, since the first answer may have been lost.
+pub fn Destination.take_over(
+  edit self,
+  handover: Handover,
+  now: Tick,
+  edit log: List<Event>,
+) -> Notice {
+  proved require handover.is_true(@machine.image, @machine.steps)
+  proved require every page: PageNumber {
+    @machine.pages.versions.of(page) <= handover.versions.of(page)
+  }
+
+  claim result is :took_over and @machine.has_arrived()
+
+  @machine.take_over(handover, now, edit log)
+  :took_over
 }
 
 pub fn Destination.run(edit self, now: Tick, edit log: List<Event>) {

@@ -3,12 +3,12 @@ import random
 import ./destination { Destination }
 import ./events { Event, Host, Tick }
 import ./machine { Machine }
-import ./memory { Page }
-import ./network { Channel, Conditions }
+import ./memory { Page, PageNumber }
+import ./network { Channel, Conditions, TicksOrZero }
 import ./original { Original }
 import ./outages { Outage, Schedule }
 import ./planner { Lookahead }
-import ./protocol { Notice, Transfer }
+import ./protocol { Handover, Notice, Transfer }
 import ./source { Source }
 import ./traces { Step, Ticks }
 import ./unmoved
@@ -20,6 +20,7 @@ pub data Settings {
   conditions: Conditions,
   page_interval: Ticks = 1,  // the link takes one page in this many ticks
   lookahead: Lookahead = 64,
+  precopy: TicksOrZero = 0,  // the tick at which the switch is due
   seed: Int = 1,
   outages: List<Outage> = [],
   crashes: List<Crash> = [],
@@ -32,26 +33,56 @@ pub type Simulation {
   pub readonly crashed: List<Host> = [],
   upcoming_crashes: Deque<Crash>,  // soonest first
   transfers: Channel<Transfer>,
+  handovers: Channel<Frozen<Handover>>,
   notices: Channel<Notice>,
   page_interval: Ticks,
   link_free_at: Tick = 0,
   schedule: Schedule,
   is_connected: Bool = true,
 }
-  // Every page that the source holds or has sent is as it was when the move began.
-  claim @source.has_released() or @source.original.pages == @destination.machine.image
+  claim @source.original.image == @destination.machine.image
+  claim @source.original.steps == @destination.machine.steps
+
+  // The machine never runs on both hosts at once. The destination carries on from the step at which
+  // the source stopped, with the source's last versions.
+  claim if @destination.machine.has_arrived() {
+    not @source.is_running()
+      and @destination.machine.first_step == @source.original.steps_done
+      and every page: PageNumber {
+        @destination.machine.pages.versions.of(page) == @source.original.versions.of(page)
+      }
+  }
+
+  claim every packet in @handovers.packets.items() {
+    not @source.is_running() and @source.original.is_described_by(packet.message)
+  }
+
+  // Every copy holds what its version says, and none is newer than the source's.
   claim every packet in @transfers.packets.items() {
-    @destination.machine.image.get(packet.message.page) == packet.message.contents
+    packet.message.is_true(@source.original.image, @source.original.steps)
+      and packet.message.version <= @source.original.versions.of(packet.message.page)
   }
 
-  // A page is only confirmed once the destination has it.
+  claim every page: PageNumber {
+    @destination.machine.pages.versions.of(page) <= @source.original.versions.of(page)
+  }
+
+  // The handover is only answered once the destination has the machine.
   claim every packet in @notices.packets.items() {
-    if packet.message is :confirm(page, _) { @destination.machine.pages.has(page) }
+    if packet.message is :took_over { @destination.machine.has_arrived() }
   }
 
-  claim @source.statuses.size == @destination.machine.image.size
+  claim if @source.phase is :handed_over { @destination.machine.has_arrived() }
+
+  // A page is only confirmed once the destination has its current copy.
+  claim every packet in @notices.packets.items() {
+    if packet.message is :confirm(page, version) {
+      @destination.machine.pages.is_late(page, version)
+    }
+  }
+
   claim every page, status in @source.statuses {
-    if status is :confirmed { @destination.machine.pages.has(page) }
+    if status is :confirmed { @has_current_copy(page) }
   }
 
   // A page only counts as demanded if the machine has stalled on it.
@@ -71,8 +102,7 @@ pub fn run(
   observe: fn(Tick, Event),
 ) -> Simulation {
   // Every read returns what it would have without the move.
-  claim result.destination.machine.reads
-    == unmoved.reads(image, steps, result.destination.machine.steps_done)
+  claim result.reads() == unmoved.reads(image, steps, result.steps_done())
 
   // Unless a host crashes, a run only ends once the whole trace has run and every page has moved.
   claim if settings.crashes.is_empty() { result.crashed.is_empty() }
@@ -82,8 +112,20 @@ pub fn run(
       and result.source.has_released()
   }
 
-  // However the run ends, the source has all of its memory if the destination lacks any.
-  claim result.source.original.pages == image or result.destination.machine.pages.missing_count == 0
+  // However the run ends, the source has all of its memory unless the destination has the machine
+  // and every current page.
+  claim result.source.original.pages.size == image.size
+    or (result.destination.machine.has_arrived()
+      and every page in 0..image.size { result.has_current_copy(page) })
+
+  claim if settings.precopy == 0 and not result.source.has_released() {
+    result.source.original.pages == image
+  }
+
+  // If the switch never comes and the source survives, the trace runs to its end there.
+  claim if result.source.is_running() and not result.crashed.has(:source) {
+    result.steps_done() == steps.size
+  }
 
   // The verdict on recovery is stated against these, so they have to be the ones that were given.
   claim result.destination.machine.image == image and result.destination.machine.steps == steps
@@ -105,23 +147,52 @@ fn Simulation.new(image: [Page], steps: [Step], settings: Settings) -> Simulatio
   // The timeouts are the longest that an answer can take, so they only expire after a loss.
   round_trip = settings.conditions.longest_round_trip()
   shared_steps = Frozen.of(copy steps)
-  moved = Machine(shared_steps, image.size, proof_only(image))
+  moved = Machine(shared_steps, image.size, proof_only(image), has_arrived: settings.precopy == 0)
   Simulation {
     source: Source(
       Original(shared_steps, image),
       timeout: round_trip,
       lookahead: settings.lookahead,
+      precopy: settings.precopy,
     ),
     destination: Destination(moved, timeout: round_trip + settings.page_interval),
     upcoming_crashes: Deque.of(settings.crashes.sorted_by(crash => crash.at)),
     transfers: Channel(settings.conditions, random.stream(settings.seed, 0)),
+    handovers: Channel(settings.conditions, random.stream(settings.seed, 2)),
     notices: Channel(settings.conditions, random.stream(settings.seed, 1)),
     page_interval: settings.page_interval,
     schedule: Schedule(settings.outages),
   }
 }
 
+// Counts the steps on both hosts.
+pub fn Simulation.steps_done(self) -> Size {
+  if @destination.machine.has_arrived() {
+    @destination.machine.steps_done
+  } else {
+    @source.original.steps_done
+  }
+}
+
+// Returns the reads on both hosts.
+pub fn Simulation.reads(self) -> [Int] {
+  if @destination.machine.has_arrived() {
+    @destination.machine.reads
+  } else {
+    @source.original.reads
+  }
+}
+
+// Whether the destination has the page as the source last had it, or has changed it since.
+pub fn Simulation.has_current_copy(self, page: PageNumber) -> Bool {
+  pages = @destination.machine.pages
+  pages.has(page) and pages.versions.of(page) == @source.original.versions.of(page)
+}
+
 fn Simulation.run_tick(edit self, edit log: List<Event>) {
+  // Neither the switch nor anything else makes the machine skip a step or go back.
+  claim (old self).steps_done() <= @steps_done() <= (old self).steps_done() + 1
+
   claim @is_connected == (@now >= @schedule.broken_until)
 
   @apply_crashes(edit log)
@@ -140,7 +211,10 @@ fn Simulation.apply_crashes(edit self, edit log: List<Event>) {
     log.push(:crashed(crash.host))
     match crash.host {
       :source => @notices.lose_all()
-      :destination => @transfers.lose_all()
+      :destination => {
+        @transfers.lose_all()
+        @handovers.lose_all()
+      }
     }
 
     @upcoming_crashes.pop_front()
@@ -157,15 +231,24 @@ fn Simulation.update_connection(edit self, edit log: List<Event>) {
 
   if @is_connected { return }
   @transfers.lose_all()
+  @handovers.lose_all()
   @notices.lose_all()
   @source.lose_connection()
   @destination.lose_connection()
 }
 
 fn Simulation.run_destination(edit self, edit log: List<Event>) {
+  @deliver_handovers(edit log)
   @deliver_transfers(edit log)
   @destination.run(@now, edit log)
   if @can_send() { @send_notices(edit log) }
+}
+
+fn Simulation.deliver_handovers(edit self, edit log: List<Event>) {
+  while @handovers.receive(@now) is some(handover) {
+    reply = @destination.take_over(handover, @now, edit log)
+    if @can_send() { @notices.send(reply, @now) }
+  }
 }
 
 fn Simulation.deliver_transfers(edit self, edit log: List<Event>) {
@@ -202,12 +285,18 @@ fn Simulation.run_source(edit self, edit log: List<Event>) {
   }
 
   @deliver_notices(edit log)
+  if @can_send() { @send_handover(edit log) }
+  @source.run(@now, edit log)
   if not @can_send() { return }
   @source.expire(@now, edit log)
   if @now >= @link_free_at and @source.send(@now, edit log) is some(transfer) {
     @transfers.send(transfer, @now)
     @link_free_at = @now + @page_interval
   }
+}
+
+fn Simulation.send_handover(edit self, edit log: List<Event>) {
+  if @source.hand_over(@now, edit log) is some(handover) { @handovers.send(handover, @now) }
 }
 
 fn Simulation.deliver_notices(edit self, edit log: List<Event>) {
@@ -237,13 +326,16 @@ fn Simulation.next_tick(self) -> Tick? {
     @destination.machine.state is :finished and @source.has_released()
   }
 
+  claim if result is none and not @crashed.has(:source) { @source.next_step() is none }
   claim if @source.has_released() { @destination.machine.pages.missing_count == 0 }
 
   state = @destination.machine.state
   if state is :finished and @source.has_released() { return none }
   earliest([
     if state is :ready_at(tick) and not @crashed.has(:destination) { tick } else { none },
+    if @crashed.has(:source) { none } else { @source.next_step() },
     @transfers.next_arrival(),
+    @handovers.next_arrival(),
     @notices.next_arrival(),
     if @can_send() { @next_send() } else { none },
     @schedule.next_change(@now),
@@ -255,6 +347,7 @@ fn Simulation.next_send(self) -> Tick? {
   earliest([
     @destination.next_demand(@now),
     @source.next_timeout(),
+    @source.next_handover(),
     if @source.has_page_to_send() { @link_free_at } else { none },
   ])
 }

@@ -176,9 +176,16 @@ test "a hint that's lost in a break is repeated when the connection is back" {
   expect outcome.ticks_of(:sent(98, :predicted)) == [11]
 }
 
-test "nothing crosses a broken connection" (move: SmallMove) {
-  for (tick, event) in outcome_of(small_machine, move.steps(), move.settings()).history {
-    if event is :sent(_, _) | :demanded(_) | :installed(_) | :released {
+test "nothing crosses a broken connection" (move: SmallMove, precopy: u8) {
+  settings = move.settings(each(0, precopy))
+  for (tick, event) in outcome_of(small_machine, move.steps(), settings).history {
+    if event is :sent(_, _)
+        | :demanded(_)
+        | :installed(_)
+        | :released
+        | :switched
+        | :handover_sent
+        | :handover_arrived {
       expect not move.is_broken_at(tick)
     }
   }
@@ -211,13 +218,9 @@ test "recovery is possible exactly if the survivor has the whole machine" (
   expect reads == reads_without_a_move(move.steps())[..reads.size]
 }
 
-test "skipping idle ticks changes nothing" (move: SmallMove, crash: (Host, u8)?) {
-  settings = if crash is some((host, at)) {
-    crashing(host, at, move.settings())
-  } else {
-    move.settings()
-  }
-
+test "skipping idle ticks changes nothing" (move: SmallMove, crash: (Host, u8)?, precopy: u8) {
+  link = move.settings(each(0, precopy))
+  settings = if crash is some((host, at)) { crashing(host, at, link) } else { link }
   outcome = outcome_of(small_machine, move.steps(), settings)
   var slow = Simulation(memory.initial(small_machine), move.steps(), settings)
   var history = List<(Tick, Event)>()
@@ -295,4 +298,71 @@ test "a move goes the same way however late it begins" (move: SmallMove, lead: u
   late = outcome_from(start, small_machine, move.steps(), settings)
   expect late.history.map(((tick, event)) => (tick - start, event))
     == outcome_of(small_machine, move.steps(), settings).history
+}
+
+test "with pre-copy on any link, each step runs once, on one host at a time, and reads as it should" (
+  move: SmallMove,
+  lead: u8,
+) {
+  outcome = outcome_of(small_machine, move.steps(), move.settings(max(lead, 1)))
+  expect outcome.end.reads() == reads_without_a_move(move.steps())
+  expect outcome.history.filter_map(((_, event)) => if event is :ran(step) { step } else { none })
+    == move.steps()
+  expect outcome.ticks_of(:trace_finished).size == 1
+  [switched] = outcome.ticks_of(:switched) else panic("there has to be one switch")
+  [resumed] = outcome.ticks_of(:handover_arrived) else panic("the machine has to arrive once")
+  [released] = outcome.ticks_of(:released) else panic("the source has to release once")
+  expect switched < resumed < released
+  for (tick, event) in outcome.history {
+    if event is :ran(_) { expect tick < switched or tick >= resumed }
+    if event is :stalled(_) { expect tick >= resumed }
+    if event is :installed(_) { expect tick < released }
+  }
+}
+
+// Jitter lets a stale copy come after the handover or a newer copy, and a stale confirmation come
+// after a newer copy was sent.
+test "no stale copy is used, however the messages are reordered" {
+  input =
+    "pages 2\n" + List.filled_by(12, n => "write {n % 2} 0 {n}\nread {1 - n % 2} 0\n").join("")
+  conditions = Conditions { latency: 1, jitter: 30, loss: 20, duplication: 60 }
+  var drops = 0
+  for seed in 0..300 {
+    outcome = play(input, Settings { conditions, precopy: 1 + seed % 24, seed })
+    expect outcome.end.reads() == [100, 0, 1, 2, 3, 4, 5, 6, 7, 8, 9, 10]
+    drops += outcome.history.count(((_, event)) => event is :dropped(_))
+  }
+
+  expect drops > 0
+}
+
+test "if nothing is lost, pre-copy repeats nothing that's still current" (
+  move: SmallMove,
+  lead: u8,
+) {
+  lossless = SmallMove { ..move, loss: 0, outages: [] }
+  outcome = outcome_of(small_machine, move.steps(), lossless.settings(max(lead, 1)))
+  expect outcome.ticks_of(:handover_sent) == outcome.ticks_of(:switched)
+  expect not outcome.history.any(((_, event)) => event is :timed_out(_))
+}
+
+test "a lost handover is repeated after the longest round trip" {
+  conditions = Conditions { latency: 2, jitter: 1, loss: 99 }
+  outcome = play("pages 1", Settings { conditions, precopy: 4 })
+  expect outcome.ticks_of(:handover_sent)[..3] == [4, 10, 16] and outcome.end.source.has_released()
+}
+
+test "accesses at the source don't guide prediction" {
+  input = "pages 100\nread 50 0\nread 60 0\nread 70 0\n{each("", "compute 200")}"
+  outcome = play(input, Settings { ..good_link, precopy: each(3, 9) })
+  for page in 0..100 { expect outcome.ticks_of(:sent(page, :background)) == [page] }
+}
+
+test "after the switch, stale pages go in order, until a demand and its hint arrive" {
+  input = "pages 100\ncompute 2\nwrite 1 0 7\nwrite 0 0 7\nread 90 0"
+  outcome = play(input, Settings { ..good_link, precopy: 4 })
+  expect outcome.ticks_of(:sent(0, :background)) == [0, 4]
+  expect outcome.ticks_of(:sent(1, :background)) == [1, 5]
+  expect outcome.ticks_of(:sent(90, :demanded)) == [14]
+  expect outcome.ticks_of(:sent(91, :predicted)) == [15]
 }

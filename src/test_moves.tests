@@ -61,7 +61,7 @@ pub fn SmallMove.steps(self) -> List<Step> {
   steps
 }
 
-pub fn SmallMove.settings(self) -> Settings {
+pub fn SmallMove.settings(self, precopy: u8 = 0) -> Settings {
   Settings {
     conditions: Conditions {
       latency: @latency,
@@ -71,6 +71,7 @@ pub fn SmallMove.settings(self) -> Settings {
     },
     page_interval: @page_interval,
     lookahead: @lookahead else 0,
+    precopy,
     seed: @seed,
     outages: @outages.map(((start, length)) => Outage { start, length }),
   }
