@@ -6,31 +6,44 @@ import ./simulation { Simulation }
 import ./unmoved
 
 // What no surviving host has. The numbers count pages.
-pub type Loss = never_arrived(Int) | changed(Int) | released | both_hosts
+pub type Loss = no_handover | never_arrived(Int) | changed(Int) | released | both_hosts
 
-pub type Verdict = not_needed | possible(Host) | impossible(Loss)
+// What can run the machine. A source that never switched needs no restart.
+pub table Survivor | host: Host {
+  source           | :source
+  running_source   | :source
+  destination      | :destination
+}
+
+pub type Verdict = not_needed | possible(Survivor) | impossible(Loss)
 
 pub fn judge(end: Simulation) -> Verdict {
   claim (result is :not_needed)
     == (not end.crashed.has(:source) and not end.crashed.has(:destination))
 
   // The machine is only called recoverable on a living host that has all of its current memory.
-  claim if result is :possible(host) { not end.crashed.has(host) and has_every_word(end, host) }
+  claim if result is :possible(survivor) {
+    not end.crashed.has(survivor.host) and has_every_word(end, survivor.host)
+  }
 
   // It's only called lost if neither host could run it, and the reason that's given is true.
   claim if result is :impossible(loss) {
     not can_run_on(end, :source) and not can_run_on(end, :destination) and is_true(loss, end)
   }
 
-  claim if result is :possible(host) { can_run_on(end, host) }
+  claim if result is :possible(survivor) {
+    can_run_on(end, survivor.host) and (survivor is :running_source) == end.source.is_running()
+  }
 
   pages = end.destination.machine.pages
   if end.crashed.has(:destination) {
     if end.crashed.has(:source) { return :impossible(:both_hosts) }
+    if end.source.is_running() { return :possible(:running_source) }
     if end.source.has_released() { return :impossible(:released) }
     changed = pages.changed_count()
     if changed > 0 { :impossible(:changed(changed)) } else { :possible(:source) }
   } else if end.crashed.has(:source) {
+    if not end.destination.machine.has_arrived() { return :impossible(:no_handover) }
     missing = pages.missing_count
     if missing > 0 { :impossible(:never_arrived(missing)) } else { :possible(:destination) }
   } else {
@@ -38,11 +51,12 @@ pub fn judge(end: Simulation) -> Verdict {
   }
 }
 
-// The source's copy doesn't count after any write, even of a value that was already there.
+// The source's copy doesn't count after any write at the destination, even of a value that was
+// already there.
 spec fn can_run_on(end: Simulation, host: Host) -> Bool {
   not end.crashed.has(host) and match host {
     :source => not end.source.original.pages.is_empty() and written_count(end) == 0
-    :destination => absent_count(end) == 0
+    :destination => end.destination.machine.has_arrived() and absent_count(end) == 0
   }
 }
 
@@ -50,8 +64,12 @@ spec fn is_true(loss: Loss, end: Simulation) -> Bool {
   is_source_down = end.crashed.has(:source)
   is_destination_down = end.crashed.has(:destination)
   match loss {
-    :never_arrived(count) =>
-      is_source_down and not is_destination_down and count == absent_count(end)
+    :no_handover =>
+      is_source_down and not is_destination_down and not end.destination.machine.has_arrived()
+    :never_arrived(count) => is_source_down
+      and not is_destination_down
+      and end.destination.machine.has_arrived()
+      and count == absent_count(end)
     :changed(count) =>
       is_destination_down and not is_source_down and count == written_count(end) and count > 0
     :released => is_destination_down and not is_source_down and end.source.original.pages.is_empty()
@@ -76,7 +94,7 @@ spec fn has_every_word(end: Simulation, host: Host) -> Bool {
   every address: Address {
     if address.page < machine.image.size {
       word_on(end, host, address) is some(word)
-        and word == unmoved.word_after(machine.image, machine.steps, machine.steps_done, address)
+        and word == unmoved.word_after(machine.image, machine.steps, end.steps_done(), address)
     }
   }
 }
@@ -95,6 +113,7 @@ pub fn Verdict.description(self) -> Text {
   match self {
     :not_needed => "not needed"
     :possible(:source) => "possible: the source has every page, and none has changed"
+    :possible(:running_source) => "possible: the source still has the machine, and carries on"
     :possible(:destination) => "possible: the destination has every page, and carries on"
     :impossible(loss) => "impossible: {loss.description()}"
   }
@@ -102,6 +121,7 @@ pub fn Verdict.description(self) -> Text {
 
 fn Loss.description(self) -> Text {
   match self {
+    :no_handover => "the machine never reached the destination"
     :never_arrived(count) => "{count.with_noun("page")} never arrived"
     :changed(count) => "{count.with_noun("page")} had changed at the destination"
     :released => "the source has released its memory"

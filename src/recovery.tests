@@ -6,16 +6,24 @@ import ./test_moves { Crashes, Outcome, SmallMove, outcome_of, small_machine }
 import ./traces
 
 // Works the verdict out from the events alone, as NOTES.md words it.
-fn expected_verdict(outcome: Outcome, page_count: Size) -> Verdict {
+fn expected_verdict(outcome: Outcome, page_count: Size, precopy: Int) -> Verdict {
   happened = outcome.history.map(((_, event)) => event)
-  absent = page_count - happened.count(event => event is :installed(_))
-  written =
-    Set.of(happened.filter_map(event => if event is :ran(:write(at, _)) { at.page } else { none }))
+  absent = page_count - outcome.arrived_count(precopy)
+  (_, since_switch) = outcome.split_at_switch(precopy)
+  written = Set.of(since_switch.filter_map(event => if event is :ran(:write(at, _)) {
+    at.page
+  } else {
+    none
+  }))
+
   match (happened.has(:crashed(:source)), happened.has(:crashed(:destination))) {
     (false, false) => :not_needed
     (true, true) => :impossible(:both_hosts)
+    (true, false) if precopy > 0 and not happened.has(:handover_arrived) =>
+      :impossible(:no_handover)
     (true, false) if absent > 0 => :impossible(:never_arrived(absent))
     (true, false) => :possible(:destination)
+    (false, true) if precopy > 0 and not happened.has(:switched) => :possible(:running_source)
     (false, true) if happened.has(:released) => :impossible(:released)
     (false, true) if written.size > 0 => :impossible(:changed(written.size))
     (false, true) => :possible(:source)
@@ -28,23 +36,28 @@ fn expected_crash(outcome: Outcome, at: Tick) -> List<Tick> {
   if endings.count(tick => tick < at) == 2 { [] } else { [at] }
 }
 
-fn check_crashes(outcome: Outcome, page_count: Size, crashes: [Crash]) {
-  for crash in crashes {
+fn check_crashes(outcome: Outcome, page_count: Size, settings: Settings) {
+  for crash in settings.crashes {
     expect outcome.ticks_of(:crashed(crash.host)) == expected_crash(outcome, crash.at)
   }
 
-  expect judge(outcome.end) == expected_verdict(outcome, page_count)
+  expect judge(outcome.end) == expected_verdict(outcome, page_count, settings.precopy)
 }
 
-test "the verdict and its reason follow from what happened" (move: SmallMove, crashes: Crashes) {
-  settings = Settings { ..move.settings(), crashes: crashes.list() }
-  check_crashes(outcome_of(small_machine, move.steps(), settings), small_machine, settings.crashes)
+test "the verdict and its reason follow from what happened" (
+  move: SmallMove,
+  crashes: Crashes,
+  precopy: u8,
+) {
+  settings = Settings { ..move.settings(each(0, precopy)), crashes: crashes.list() }
+  check_crashes(outcome_of(small_machine, move.steps(), settings), small_machine, settings)
 }
 
 // Page 0 is written twice, and page 1 gets the value that it already has.
 test "each pair of crash ticks in a short move gets its verdict" {
   given = traces.parse("pages 4\ncompute 4\nwrite 0 0 7\nwrite 0 1 7\nwrite 1 0 100\ncompute 20")
   conditions = Conditions { latency: 2, jitter: 1, loss: 20, duplication: 20 }
+  precopy = each(0, 3)
   var verdicts = List<Verdict>()
   for source_at in 0..40 {
     for destination_at in 0..40 {
@@ -54,9 +67,15 @@ test "each pair of crash ticks in a short move gets its verdict" {
         Crash { host: :destination, at: destination_at },
       ].filter(crash => crash.at < 39)
 
-      settings = Settings { conditions, outages: [Outage { start: 5, length: 3 }], crashes }
+      settings = Settings {
+        conditions,
+        outages: [Outage { start: 5, length: 3 }],
+        crashes,
+        precopy,
+      }
+
       outcome = outcome_of(4, given.steps, settings)
-      check_crashes(outcome, 4, crashes)
+      check_crashes(outcome, 4, settings)
       verdicts.push_unique(judge(outcome.end))
     }
   }
@@ -66,4 +85,6 @@ test "each pair of crash ticks in a short move gets its verdict" {
   expect verdicts.has(:possible(:source)) and verdicts.has(:possible(:destination))
   expect verdicts.has(:impossible(:never_arrived(1))) and verdicts.has(:impossible(:released))
   expect verdicts.has(:impossible(:changed(1))) and verdicts.has(:impossible(:changed(2)))
+  expect verdicts.has(:possible(:running_source)) == (precopy > 0)
+  expect verdicts.has(:impossible(:no_handover)) == (precopy > 0)
 }

@@ -210,7 +210,7 @@ test "recovery is possible exactly if the survivor has the whole machine" (
 
   match recovery.judge(outcome.end) {
     :not_needed => expect not happened.has(:crashed(host))
-    :possible(survivor) => expect is_whole and survivor != host
+    :possible(survivor) => expect is_whole and survivor.host != host
     :impossible(_) => expect not is_whole
   }
 

@@ -1,6 +1,6 @@
 // Generated moves, and a way to run them, for the tests of several modules.
 import ./events { Event, Tick }
-import ./memory { Address, WordNumber }
+import ./memory { Address, PageNumber, WordNumber }
 import ./network { Conditions }
 import ./outages { Outage }
 import ./simulation { Crash, Settings, Simulation }
@@ -21,6 +21,33 @@ pub fn outcome_of(page_count: Size, steps: [Step], settings: Settings) -> Outcom
 
 pub fn Outcome.ticks_of(self, wanted: Event) -> List<Tick> {
   @history.filter_map(((tick, event)) => if event == wanted { tick } else { none })
+}
+
+// Returns the events before the switch, and the rest.
+pub fn Outcome.split_at_switch(self, precopy: Int) -> (List<Event>, List<Event>) {
+  happened = @history.map(((_, event)) => event)
+  at = if precopy == 0 { 0 } else { happened.find(:switched) else happened.size }
+  (happened[..at], happened[at..])
+}
+
+// Counts the pages that the destination ends up with, leaving out those whose copy is stale. It
+// tells which those are by their versions, and takes each page's last write from the events.
+pub fn Outcome.arrived_count(self, precopy: Int) -> Int {
+  var last_writes = Map<Int, Int>(), steps_done = 0
+  for event in @split_at_switch(precopy).0 {
+    if event is :ran(_) { steps_done += 1 }
+    if event is :ran(:write(at, _)) { last_writes[at.page] = steps_done }
+  }
+
+  var held = Set<PageNumber>()
+  for (_, event) in @history {
+    if event is :installed(page) { held.add(page) }
+    if event is :dropped(page) { held.swap_remove(page) }
+  }
+
+  held.count(
+    page => @end.destination.machine.pages.versions.of(page) == (last_writes.get(page) else 0)
+  )
 }
 
 // Generated moves use few pages, so that steps often meet on the same word.
