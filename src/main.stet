@@ -2,13 +2,12 @@
 import cli
 import io
 import system
-import ./machine { Machine }
 import ./memory
 import ./network { Conditions, Percent, TicksOrZero }
 import ./outages { Outage, ScheduledTick }
 import ./planner { Lookahead }
 import ./reports { Tally }
-import ./simulation { Crash, Settings }
+import ./simulation { Crash, Settings, Simulation }
 import ./traces { Ticks, Trace }
 
 // Simulates moving a running virtual machine ahead of its memory, and reports how it went.
@@ -17,6 +16,7 @@ data Options {
   latency: Ticks = 5,                     // how long a message takes
   page_interval: Ticks = 1,               // send one page in this many ticks
   lookahead: Lookahead = 64,              // predict this far ahead, or with 0, copy in page order
+  precopy: TicksOrZero = 0,               // run at the source and copy for this long, then switch
   jitter: TicksOrZero = 0,                // delay each message by up to this much more
   loss: Percent = 0,                      // lose this share of messages
   duplication: Percent = 0,               // deliver this share of messages twice
@@ -33,6 +33,7 @@ Options is cli.Cli {
   latency as "--latency TICKS",
   page_interval as "--page-interval TICKS",
   lookahead as "--lookahead PAGES",
+  precopy as "--precopy TICKS",
   jitter as "--jitter TICKS",
   loss as "--loss PERCENT",
   duplication as "--duplication PERCENT",
@@ -54,6 +55,7 @@ fn Options.settings(self) -> Settings {
     },
     page_interval: @page_interval,
     lookahead: @lookahead,
+    precopy: @precopy,
     seed: @seed,
     outages: @outages.map(((start, length)) => Outage { start, length }),
     crashes,
@@ -61,7 +63,7 @@ fn Options.settings(self) -> Settings {
 }
 
 fn print_move(options: Options, given: Trace) {
-  var tally = Tally()
+  var tally = Tally(has_precopy: options.precopy > 0)
   image = memory.initial(given.page_count)
   end = simulation.run(image, given.steps, options.settings(), (now, event) => {
     tally.record(now, event)
@@ -69,16 +71,16 @@ fn print_move(options: Options, given: Trace) {
   })
 
   if options.reads {
-    print_reads(end.destination.machine)
+    print_reads(end, given.steps.size)
   } else {
     Console.print(tally.report(end).trim_end())
   }
 }
 
-fn print_reads(moved: Machine) {
-  for value in moved.reads { Console.print("{value}") }
-  if moved.steps_done < moved.steps.size {
-    Log.line("postcopy: a crash stopped the trace before step {moved.steps_done + 1}")
+fn print_reads(end: Simulation, step_count: Size) {
+  for value in end.reads() { Console.print("{value}") }
+  if end.steps_done() < step_count {
+    Log.line("postcopy: a crash stopped the trace before step {end.steps_done() + 1}")
   }
 }
 

@@ -23,13 +23,54 @@ fn Waits.summary(self) -> Text {
 
 fn Waits.ended_summary(self) -> Text {
   if @count == 0 { return "0" }
-  unit = if @total == 1 { "tick" } else { "ticks" }
-  "{@count.with_commas()} ({tick_text(@total)} {unit} in all, longest {tick_text(@longest)})"
+  "{@count.with_commas()} ({length_text(@total)} in all, longest {tick_text(@longest)})"
 }
 
 fn tick_text(tick: Tick) -> Text { tick.text().with_commas() }
 
+fn length_text(ticks: Tick) -> Text {
+  if ticks == 1 { "1 tick" } else { "{tick_text(ticks)} ticks" }
+}
+
+// What happened before the switch, and how long the machine stopped for.
+type Precopy {
+  sent: Int = 0,
+  stale: Int = 0,
+  current: List<Int> = [],  // how many copies of each page were sent since it was last written
+  switched_at: Tick? = none,
+  resumed_at: Tick? = none,
+}
+
+fn Precopy.record(edit self, now: Tick, event: Event) {
+  match event {
+    :sent(page, _) if @switched_at is none => {
+      @sent += 1
+      @current.grow_to(page + 1, 0)
+      @current[page] += 1
+    }
+    :ran(:write(address, _)) if @switched_at is none and address.page < @current.size =>
+      @stale += replace(edit @current[address.page], 0)
+    :switched => @switched_at = now
+    :handover_arrived => @resumed_at = now
+    else => {}
+  }
+}
+
+fn Precopy.rows(self) -> List<List<Text>> {
+  [
+    ["Pre-copy", "{@sent.with_commas()} sent, {@stale.with_commas()} stale"],
+    ["Switch", @switch_summary()],
+  ]
+}
+
+fn Precopy.switch_summary(self) -> Text {
+  switched = @switched_at else return "never"
+  resumed = @resumed_at else return "at tick {tick_text(switched)}, never ran again"
+  "at tick {tick_text(switched)}, stopped for {length_text(resumed - switched)}"
+}
+
 pub type Tally {
+  precopy: Precopy?,
   stalls: Waits = Waits {},
   pauses: Waits = Waits {},
   sent: List<Int> = List.filled(Reason.all.size, 0),  // for each reason
@@ -39,9 +80,12 @@ pub type Tally {
   crashes: List<Crash> = [],
 }
 
-pub fn Tally.new() -> Tally { Tally {} }
+pub fn Tally.new(has_precopy: Bool = false) -> Tally {
+  Tally { precopy: if has_precopy { Precopy {} } else { none } }
+}
 
 pub fn Tally.record(edit self, now: Tick, event: Event) {
+  if edit @precopy is some(precopy) { precopy.record(now, event) }
   match event {
     :stalled(_) => @stalls.begin(now)
     :stall_ended => @stalls.end(now)
@@ -66,11 +110,15 @@ pub fn Tally.record(edit self, now: Tick, event: Event) {
 pub fn Tally.report(self, end: Simulation) -> Text {
   machine = end.destination.machine
   page_count = machine.pages.slots.size
-  steps = part_of(machine.steps_done, machine.steps.size, "step")
-  arrived = part_of(page_count - machine.pages.missing_count, page_count, "page")
-  rows: List<List<Text>> = [
+  steps = part_of(end.steps_done(), machine.steps.size, "step")
+  arrived = part_of(arrived_count(end), page_count, "page")
+  progress: List<List<Text>> = [
     ["Trace", "{ending(@trace_finished_at)}, {steps} run"],
     ["Move", "{ending(@released_at)}, {arrived} arrived"],
+  ]
+
+  precopy_rows: List<List<Text>> = if @precopy is some(precopy) { precopy.rows() } else { [] }
+  details: List<List<Text>> = [
     ["Stalls", @stalls.summary()],
     ["Pages sent", @sent_summary()],
     ["Late copies", "{@late_copies.with_commas()} ignored"],
@@ -79,7 +127,16 @@ pub fn Tally.report(self, end: Simulation) -> Text {
     ["Recovery", recovery.judge(end).description()],
   ]
 
-  unicode.format_table(rows, [])
+  unicode.format_table(progress + precopy_rows + details, [])
+}
+
+fn arrived_count(end: Simulation) -> Int {
+  var count = 0
+  for page in 0..end.destination.machine.pages.slots.size {
+    if end.has_current_copy(page) { count += 1 }
+  }
+
+  count
 }
 
 fn part_of(part: Int, whole: Int, noun: Str) -> Text {
