@@ -56,21 +56,22 @@ test "the report shows where a crash stopped the machine" with scenarios {
   })
 }
 
-fn arguments_for(move: SmallMove, crashes: Crashes) -> Text {
+fn arguments_for(move: SmallMove, crashes: Crashes, precopy: u8) -> Text {
   var line = "--latency {move.latency} --jitter {move.jitter else 0} --seed {move.seed}"
   line.add(" --loss {move.loss} --duplication {move.duplication}")
   line.add(" --page-interval {move.page_interval} --lookahead {move.lookahead else 0}")
+  if precopy > 0 { line.add(" --precopy {precopy}") }
   for (start, length) in move.outages { line.add(" --outage {start} {length}") }
   for crash in crashes.list() { line.add(" --crash-{crash.host.name} {crash.at}") }
   line
 }
 
-fn check_report(move: SmallMove, crashes: Crashes) {
-  settings = Settings { ..move.settings(), crashes: crashes.list() }
+fn check_report(move: SmallMove, crashes: Crashes, precopy: u8 = 0) {
+  settings = Settings { ..move.settings(precopy), crashes: crashes.list() }
   outcome = outcome_of(small_machine, move.steps(), settings)
   input = "pages {small_machine}\n" + move.steps().map(step => step.line()).join("\n")
-  expect run_command(arguments_for(move, crashes), input: input)
-    == printed(expected_report(move, crashes, outcome))
+  expect run_command(arguments_for(move, crashes, precopy), input: input)
+    == printed(expected_report(move, crashes, precopy, outcome))
 }
 
 test "on any link, the report agrees with a plain model" (move: SmallMove, crashes: Crashes)
@@ -78,6 +79,17 @@ test "on any link, the report agrees with a plain model" (move: SmallMove, crash
   with_tool(() => {
     check_report(move, Crashes { source_at: none, destination_at: none })
     check_report(move, crashes)
+  })
+}
+
+test "with pre-copy too, the report agrees with the model" (
+  move: SmallMove,
+  crashes: Crashes,
+  precopy: u8,
+) with scenarios {
+  with_tool(() => {
+    check_report(move, Crashes { source_at: none, destination_at: none }, precopy)
+    check_report(move, crashes, precopy)
   })
 }
 
@@ -95,10 +107,11 @@ test "the report agrees with the model at each tick of a crash" with scenarios {
     outages: [(0, 2), (12, 4), (16, 2)],
   }
 
+  precopy = each<u8>(0, 4, 13)
   with_tool(() => {
     for at in 0..50 {
-      check_report(move, Crashes { source_at: u16(at), destination_at: none })
-      check_report(move, Crashes { source_at: none, destination_at: u16(at) })
+      check_report(move, Crashes { source_at: u16(at), destination_at: none }, precopy)
+      check_report(move, Crashes { source_at: none, destination_at: u16(at) }, precopy)
     }
   })
 }

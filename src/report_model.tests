@@ -10,27 +10,79 @@ data Progress { stalls: Waits = Waits {}, steps_run: Int = 0, finished_at: Tick?
 
 const never_tick = Int.max_value()
 
-// The machine runs until `stop`, when its host crashes.
-fn progress_of(steps: [Step], outcome: Outcome, stop: Tick) -> Progress {
-  var progress = Progress {}, now = 0
-  for step in steps {
-    if now >= stop { return progress }
+// Runs the steps that come before the switch, or before `stop`, when the source crashes. Returns
+// the tick at which the destination's first step is due, if there is one.
+fn Progress.run_at_source(edit self, steps: [Step], outcome: Outcome, stop: Tick) -> Int? {
+  switched = outcome.ticks_of(:switched).first() else never_tick
+  var now = 0
+  while @steps_run < steps.size and now < min(switched, stop) {
+    now += ticks_for(steps[@steps_run])
+    @steps_run += 1
+  }
+
+  if @steps_run == steps.size and now <= switched and now < stop {
+    @finished_at = now
+    return none
+  }
+
+  resumed = try outcome.ticks_of(:handover_arrived).first()
+  Int(resumed + now - switched)
+}
+
+// The machine runs from `start` until `stop`, when the destination crashes.
+fn Progress.run_at_destination(edit self, steps: [Step], outcome: Outcome, start: Int, stop: Tick) {
+  var now = start
+  for step in steps[@steps_run..] {
+    if now >= stop { return }
     if step is :read(address) | :write(address, _) {
-      arrival = outcome.ticks_of(:installed(address.page)).first() else {
-        progress.stalls.is_open = true
-        return progress
+      arrival = last_arrival(outcome, address.page) else {
+        @stalls.is_open = true
+        return
       }
 
-      if arrival > now { progress.stalls.lengths.push(Int(arrival) - now) }
+      if arrival > now { @stalls.lengths.push(Int(arrival) - now) }
       now = max(now, Int(arrival))
     }
 
-    now += if step is :compute(ticks) { Int(ticks) } else { 1 }
-    progress.steps_run += 1
+    now += ticks_for(step)
+    @steps_run += 1
   }
 
-  if now < stop { progress.finished_at = now }
-  progress
+  if now < stop { @finished_at = now }
+}
+
+fn ticks_for(step: Step) -> Int {
+  if step is :compute(ticks) { ticks } else { 1 }
+}
+
+// Returns none if the page never arrived, or was dropped and didn't arrive again.
+fn last_arrival(outcome: Outcome, page: Size) -> Tick? {
+  (tick, last) = try outcome.history.last_where(
+    ((_, event)) => event == :installed(page) or event == :dropped(page)
+  )
+  if last is :installed(_) { tick } else { none }
+}
+
+// A copy is stale if its page is written between when it's sent and the switch.
+fn precopy_rows(outcome: Outcome, precopy: Int) -> Text {
+  if precopy == 0 { return "" }
+  (before, _) = outcome.split_at_switch(precopy)
+  var sent = 0, stale = 0
+  for at, event in before {
+    :sent(page, _) = event else continue
+    sent += 1
+    if before[at..].any(later => later is :ran(:write(address, _)) and address.page == page) {
+      stale += 1
+    }
+  }
+
+  switch = match (outcome.ticks_of(:switched), outcome.ticks_of(:handover_arrived)) {
+    ([switched], [resumed]) => "at tick {Int(switched).with_commas()}, stopped for {Int(resumed - switched).with_noun("tick")}"
+    ([switched], []) => "at tick {Int(switched).with_commas()}, never ran again"
+    else => "never"
+  }
+
+  "\nPre-copy     {sent} sent, {stale} stale\nSwitch       {switch}"
 }
 
 // The move lasts until `stop`, when it finishes or either host crashes.
@@ -76,14 +128,20 @@ fn crashes_of(outcome: Outcome) -> Text {
   crashes.sorted_by(crash => crash.0).map(crash => crash.1).join(", ")
 }
 
-pub fn expected_report(move: SmallMove, crashes: Crashes, outcome: Outcome) -> Text {
+pub fn expected_report(move: SmallMove, crashes: Crashes, precopy: Int, outcome: Outcome) -> Text {
   steps = move.steps()
   source_stop = crashes.source_at.map(at => Int(at)) else never_tick
   destination_stop = crashes.destination_at.map(at => Int(at)) else never_tick
   released_at = outcome.ticks_of(:released).first()
-  progress = progress_of(steps, outcome, destination_stop)
+  var progress = Progress {}
+  start: Int? = if precopy == 0 { 0 } else { progress.run_at_source(steps, outcome, source_stop) }
+  if start is some(tick) {
+    progress.run_at_destination(steps, outcome, tick, destination_stop)
+  }
+
   pauses = pauses_of(move, min(released_at else never_tick, min(source_stop, destination_stop)))
-  arrived = outcome.history.count(((_, event)) => event is :installed(_))
+  arrived = outcome.arrived_count(precopy)
+  more_rows = precopy_rows(outcome, precopy)
   late = outcome.history.count(((_, event)) => event is :late_copy_ignored(_))
   demanded = copies_sent(outcome, [:demanded])
   predicted = copies_sent(outcome, [:predicted])
@@ -91,7 +149,7 @@ pub fn expected_report(move: SmallMove, crashes: Crashes, outcome: Outcome) -> T
   sent = copies_sent(outcome, Reason.all)
   """
     Trace        {ending(progress.finished_at)}, {progress.steps_run} of {steps.size} steps run
-    Move         {ending(released_at)}, {arrived} of {small_machine} pages arrived
+    Move         {ending(released_at)}, {arrived} of {small_machine} pages arrived{more_rows}
     Stalls       {progress.stalls.wording()}
     Pages sent   {sent} ({demanded} demanded, {predicted} predicted, {background} background)
     Late copies  {late.with_commas()} ignored
