@@ -5,6 +5,7 @@ import ./machine { Machine }
 import ./memory { PageNumber }
 import ./patterns { Detector, Pattern }
 import ./protocol { Demand, Handover, Notice, Transfer }
+import ./versions { Version }
 
 type SentDemand { page: PageNumber, repeat_at: Tick }
 
@@ -21,6 +22,16 @@ pub type Destination {
     every page: PageNumber {
       if (old @machine).has_arrived() and (old @machine).pages.has(page) {
         @machine.pages.has(page)
+      }
+    }
+  }
+
+  // The machine never leaves, and a copy that's late stays late.
+  claim every method { @machine.has_arrived() or not (old @machine).has_arrived() }
+  claim every method {
+    every page: PageNumber {
+      every version: Version {
+        if (old @machine).pages.is_late(page, version) { @machine.pages.is_late(page, version) }
       }
     }
   }

@@ -155,7 +155,7 @@ pub fn Machine.latest_page(self) -> PageNumber? {
 
 fn Machine.stall(edit self, page: PageNumber, edit log: List<Event>) {
   proved require @steps.get(@steps_done) is some(step) and step.page() == page
-  proved require not @pages.has(page)
+  proved require @has_arrived() and not @pages.has(page)
 
   @state = :stalled(page)
   @stalls = proof_only(@stalls + [page])

@@ -53,6 +53,11 @@ fn Channel.launch<M>(edit self, take message: M, now: Tick) {
 
 // Returns the next message that has arrived by this tick.
 pub fn Channel.receive<M>(edit self, now: Tick) -> M? {
+  // No message is made up.
+  claim if result is some(message) {
+    any packet in (old @packets).items() { identical(packet.message, message) }
+  }
+
   // No message that has arrived is held back or dropped.
   claim every packet in (old @packets).items() {
     if result is some(message) {

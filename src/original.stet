@@ -19,6 +19,7 @@ pub type Original {
   claim @reads == unmoved.reads(@image, @steps, @steps_done)
 
   claim @pages.is_empty() or @pages.size == @image.size
+  claim @pages.is_empty() or @pages == @image or @steps_done > 0
   claim every address: Address {
     if address.page < @pages.size {
       @pages[address.page][address.word] == unmoved.word_after(@image, @steps, @steps_done, address)

@@ -55,7 +55,9 @@ pub fn judge(end: Simulation) -> Verdict {
 // already there.
 spec fn can_run_on(end: Simulation, host: Host) -> Bool {
   not end.crashed.has(host) and match host {
-    :source => not end.source.original.pages.is_empty() and written_count(end) == 0
+    :source => not end.source.has_released()
+      and end.source.original.pages.size == end.destination.machine.image.size
+      and written_count(end) == 0
     :destination => end.destination.machine.has_arrived() and absent_count(end) == 0
   }
 }

@@ -136,9 +136,19 @@ pub fn run(
       simulation.crashed.is_empty() and simulation.upcoming_crashes.is_empty()
     }
 
+    invariant if settings.precopy == 0 {
+      not simulation.source.is_running() and simulation.source.original.steps_done == 0
+    }
+
     simulation.run_tick(edit log)
     for event in log { observe(simulation.now, event) }
     log.clear()
+    prove simulation.source.has_released() or simulation.source.original.pages.size == image.size
+    prove if simulation.source.has_released() {
+      simulation.destination.machine.has_arrived()
+        and every page in 0..image.size { simulation.has_current_copy(page) }
+    }
+
     simulation.now = simulation.next_tick() else return simulation
   }
 }
@@ -238,6 +248,9 @@ fn Simulation.update_connection(edit self, edit log: List<Event>) {
 }
 
 fn Simulation.run_destination(edit self, edit log: List<Event>) {
+  claim (old self).steps_done() <= @steps_done() <= (old self).steps_done() + 1
+  claim @destination.machine.has_arrived() or @steps_done() == (old self).steps_done()
+
   @deliver_handovers(edit log)
   @deliver_transfers(edit log)
   @destination.run(@now, edit log)
@@ -245,6 +258,8 @@ fn Simulation.run_destination(edit self, edit log: List<Event>) {
 }
 
 fn Simulation.deliver_handovers(edit self, edit log: List<Event>) {
+  claim @steps_done() == (old self).steps_done()
+
   while @handovers.receive(@now) is some(handover) {
     reply = @destination.take_over(handover, @now, edit log)
     if @can_send() { @notices.send(reply, @now) }
@@ -252,6 +267,8 @@ fn Simulation.deliver_handovers(edit self, edit log: List<Event>) {
 }
 
 fn Simulation.deliver_transfers(edit self, edit log: List<Event>) {
+  claim @steps_done() == (old self).steps_done()
+
   while @transfers.receive(@now) is some(transfer) {
     reply = @destination.receive(transfer, edit log)
     if @can_send() { @notices.send(reply, @now) }
@@ -263,6 +280,14 @@ fn Simulation.send_notices(edit self, edit log: List<Event>) {
 }
 
 fn Simulation.run_source(edit self, edit log: List<Event>) {
+  claim if (old @source).is_running() {
+    old @source.original.steps_done
+      <= @source.original.steps_done
+      <= old @source.original.steps_done + 1
+  } else {
+    not @source.is_running() and @source.original.steps_done == old @source.original.steps_done
+  }
+
   // The source hears every demand that has arrived.
   claim every packet in (old @notices).packets.items() {
     if packet.arrival <= @now and packet.message is :demand(demand) {

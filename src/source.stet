@@ -196,6 +196,9 @@ pub fn Source.next_handover(self) -> Tick? {
 // Runs the machine, unless it has stopped. A page that it writes to has to be sent again.
 pub fn Source.run(edit self, now: Tick, edit log: List<Event>) {
   claim if not @is_running() { identical(self, old self) and log == old log }
+  claim every other: PageNumber {
+    @original.versions.of(other) >= (old @original).versions.of(other)
+  }
 
   if not @is_running() { return }
   page = @original.run(now, edit log) else return
@@ -279,7 +282,10 @@ pub fn Source.send(edit self, now: Tick, edit log: List<Event>) -> Transfer? {
     @statuses == old @statuses
   }
 
-  claim if result is some(sent) { sent == @original.copy_of(sent.page) }
+  claim if result is some(sent) {
+    @original.pages.get(sent.page) == sent.contents
+      and sent.version == @original.versions.of(sent.page)
+  }
 
   // Each copy is logged once, and is called demanded exactly if it was.
   claim match result {
