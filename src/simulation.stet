@@ -261,6 +261,8 @@ fn Simulation.deliver_handovers(edit self, edit log: List<Event>) {
   claim @steps_done() == (old self).steps_done()
 
   while @handovers.receive(@now) is some(handover) {
+    // The source has stopped, so even a delayed handover is up to date.
+    prove @source.original.is_described_by(handover)
     reply = @destination.take_over(handover, @now, edit log)
     if @can_send() { @notices.send(reply, @now) }
   }
