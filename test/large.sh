@@ -24,3 +24,5 @@ check() {
 
 check 200000 --loss 30 --duplication 30 --jitter 50 --outage 1000 5000 --outage 90000 1000000000
 check 16777216
+check 200000 --precopy 250000 --loss 30 --duplication 30 --jitter 50 --outage 240000 20000
+check 16777216 --precopy 150000

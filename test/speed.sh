@@ -32,3 +32,10 @@ awk 'BEGIN {
   }
 }' > scans
 check scans "" "--lookahead 4096"
+
+# The machine keeps writing to two pages that are far apart, so the sweep has to skip all the rest.
+awk 'BEGIN {
+  print "pages 2000000"
+  for (i = 0; i < 3000000; i++) printf "write %d 0 1\n", i % 2 * 1999999
+}' > hot
+check hot "" "--precopy 1000000000"
