@@ -131,8 +131,14 @@ pub fn Tally.report(self, end: Simulation) -> Text {
 }
 
 fn arrived_count(end: Simulation) -> Int {
+  // The handover leaves no stale copies, so after that there's no need to look at each page.
+  machine = end.destination.machine
+  if machine.has_arrived() {
+    return machine.pages.slots.size - machine.pages.missing_count
+  }
+
   var count = 0
-  for page in 0..end.destination.machine.pages.slots.size {
+  for page in 0..machine.pages.slots.size {
     if end.has_current_copy(page) { count += 1 }
   }
 

@@ -382,5 +382,10 @@ fn Simulation.next_send(self) -> Tick? {
 fn earliest(ticks: [Tick?]) -> Tick? {
   claim (result is none) == every tick in ticks { tick is none }
 
-  ticks.filter_map(tick => tick).min()
+  var soonest: Tick? = none
+  for candidate in ticks {
+    if candidate is some(tick) { soonest = min(tick, soonest else tick) }
+  }
+
+  soonest
 }
