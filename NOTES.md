@@ -19,8 +19,9 @@ None.
   source's copy doesn't count once the machine has written anything at the destination, even a value
   that was already there. And one missing page loses the machine, even if the trace never touches it.
 - The source never restarts a stopped machine by itself. The report only says whether that's safe.
-- The move finishes when the source has every confirmation, and releases its memory. If the
-  destination has crashed by then, or crashes later in the trace, the machine is lost.
+- The move finishes when the source has every confirmation and the answer to any handover, and
+  releases its memory. If the destination has crashed by then, or crashes later in the trace, the
+  machine is lost.
 - A crashed host never comes back. What it had sent still arrives, and nothing more is sent. After
   the source crashes, the machine runs on until it needs a page that never came.
 - A crash doesn't happen if both the trace and the move have finished before its tick.

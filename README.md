@@ -4,7 +4,8 @@ Simulates moving a running virtual machine ahead of its memory. The machine star
 destination with no pages, runs an access trace, and stalls on each missing page until the source
 has sent it. Meanwhile the source copies the rest, beginning with the pages that recent accesses
 predict. The network can delay, lose and repeat messages, the connection can break, and either host
-can crash.
+can crash. With `--precopy`, the machine first runs at the source for a while, as its memory is
+copied.
 
 ## Running it
 
@@ -30,6 +31,21 @@ It exits with 0 after any simulation, even one that loses the machine, with 1 fo
 trace, with 2 for a wrong option or a file that it can't read, and with 101 if it can't write its
 output.
 
+## Copying first
+
+`--precopy TICKS` keeps the machine at the source until that tick, or until all of its memory is
+confirmed, and then switches hosts. A head start saves stalls, but a write makes its page's earlier
+copies stale, and the machine stops until the handover arrives. The report gains two rows:
+
+    $ tmp/main examples/copy.trace --precopy 100
+    Trace        finished at tick 81, 61 of 61 steps run
+    Move         finished at tick 1,009, 1,000 of 1,000 pages arrived
+    Pre-copy     100 sent, 0 stale
+    Switch       at tick 100, stopped for 5 ticks
+    ...
+
+NOTES.md has the exact rules.
+
 ## Traces
 
     pages 100      # comes first: the machine's size, up to 16,777,216 pages
@@ -40,38 +56,47 @@ output.
 A read or a write takes one tick. Each word starts as 100 × its page + its number, so that read
 returns 1203.
 
-The largest machine takes 3.5 GB to simulate. A long trace takes more, and so do copies in flight:
-with `--latency 1000000000 --duplication 99`, it's over 11 GB.
+The largest machine takes 3.5 GB to simulate. A long trace takes more, and so do pre-copy (up to
+about 0.6 GB) and copies in flight: with `--latency 1000000000 --duplication 99`, it's over 11 GB.
 
 ## The code
 
 The two hosts' rules are in src/source.stet and src/destination.stet, and their messages are in
 src/protocol.stet. The destination spots runs of evenly spaced pages (src/patterns.stet), and the
 source copies ahead of them (src/planner.stet). src/simulation.stet joins the hosts by the network.
+The machine runs in src/original.stet at the source, and in src/machine.stet at the destination.
+Each copy carries its page's version (src/versions.stet), which tells whether it's stale.
 
 ## What's proved
 
-These hold for every trace, and any delays, losses, repeats, outages and crashes. They're about the
-simulation, from a parsed trace to its final state, and say nothing of a run that panics or never
-ends. The numbers are those of the rules in NOTES.md.
+These hold for every trace, with or without pre-copy, and any delays, losses, repeats, outages and
+crashes. They're about the simulation, from a parsed trace to its final state, and say nothing of a
+run that panics or never ends. The numbers are those of the rules in NOTES.md.
 
-1. Every read that the machine makes returns what it would have without the move.
+1. Every read that the machine makes, on either host, returns what it would have without the move.
+   Once the machine is at the destination, every page there is current.
 2. A late page never overwrites one that the destination has changed.
 3. A page only counts as demanded if the machine has stalled on it. The source takes in every demand
    that has arrived before it chooses a page, and remembers it until that page is confirmed. While
    such a page is waiting to be sent, it sends only demanded pages, and if the machine still lacks
    that page, it sends no other first. That the demand gets as far as the source is only tested.
-4. The source keeps all of its memory until every page is confirmed, and a page is only confirmed
-   once the destination has it.
+4. The source keeps all of its memory until the handover is answered and every page is confirmed.
+   The handover only counts as answered once the destination has the machine, and a page only
+   counts as confirmed while the destination has its current copy.
 5. Unless a host crashes, a run only ends once the whole trace has run, every page has arrived and
    the source has released its memory. No page is forgotten: until it's confirmed, it's either among
    those that the source chooses from or has a timer running. That the run does end is only tested,
-   since it depends on some messages getting through.
+   since it depends on some messages getting through. If the switch never comes and the source
+   survives, the whole trace runs there.
 6. Recovery is only judged possible on a host that hasn't crashed and has every word of the
    machine's current memory. It's only judged impossible if neither host can run the machine: each
-   has crashed, or is a destination that lacks a page, or is a source that has released its memory
-   or whose machine has since written anything. The verdict's reason and its count of pages are
-   right. That hosts crash when they're told to, and the verdict's wording, are only tested.
+   has crashed, or is a destination that lacks the machine or a page, or is a source that has
+   released its memory or whose machine has since written anything at the destination. The
+   verdict's reason and its count of pages are right. That hosts crash when they're told to, and
+   the verdict's wording, are only tested.
+7. The destination only has the machine once the source has stopped it for good, and it begins with
+   the step at which the source stopped. The count of steps run never goes back, or up by more than
+   one in a tick. That a `compute` lasts its full time across the switch is only tested.
 
 ## What's only tested
 
@@ -80,8 +105,11 @@ ends. The numbers are those of the rules in NOTES.md.
 - The report. It's compared with a plain model (src/report_model.tests) on generated moves with
   loss, jitter, duplicates, outages and crashes of either or both hosts. Another test compares the
   events that it counts with the copies on the link.
-- When pages, demands and hints are sent and sent again, and that nothing crosses a broken
-  connection.
+- When pages, demands, hints and the handover are sent and sent again, and that nothing crosses a
+  broken connection.
+- Pre-copy's sweep, the tick of the switch, and which copies are dropped or late. They're compared
+  with a plain model (src/precopy_model.tests) on generated moves with outages and crashes.
 - Prediction. The planner's choices are compared with a plain model, and spotting runs has examples.
-- That a slow link or a long lookahead doesn't make the simulator itself slow (test/speed.sh).
+- That a slow link, a long lookahead or a long pre-copy doesn't make the simulator itself slow
+  (test/speed.sh).
 - Timing, reading the trace and the options, and all else that's printed.
