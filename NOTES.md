@@ -17,7 +17,7 @@ None.
 - Without pre-copy, the machine is already at the destination at tick 0, and there's no handover.
 - Recovery needs all of the machine's current memory on one surviving host. So going back to the
   source's copy doesn't count once the machine has written anything at the destination, even a value
-  that was already there. And one missing page loses the machine, even if the trace never touches it.
+  that was already there. And one missing page loses the machine, even if the trace never uses it.
 - The source never restarts a stopped machine by itself. The report only says whether that's safe.
 - The move finishes when the source has every confirmation and the answer to any handover, and
   releases its memory. If the destination has crashed by then, or crashes later in the trace, the
@@ -52,8 +52,8 @@ None.
   tick TICKS has been reached or every page's current copy is confirmed. It comes even if the trace
   has finished, and a trace that ends at that tick has finished.
 - At the switch the machine stops, and the source sends a handover, which says which copies are
-  stale. Until that's answered, it's repeated after each longest round trip, and when an outage ends.
-  From then on, the source chooses pages as it does without pre-copy.
+  stale. Until that's answered, it's repeated after each longest round trip, and when an outage
+  ends. From the switch, the source chooses pages as it does without pre-copy.
 - In the tick that the handover first arrives, the destination drops its stale copies and runs the
   machine on, beginning with the rest of any `compute`. It takes in the handover ahead of any pages
   that arrive in that tick. The stop isn't a stall.

@@ -77,7 +77,10 @@ fn precopy_rows(outcome: Outcome, precopy: Int) -> Text {
   }
 
   switch = match (outcome.ticks_of(:switched), outcome.ticks_of(:handover_arrived)) {
-    ([switched], [resumed]) => "at tick {Int(switched).with_commas()}, stopped for {Int(resumed - switched).with_noun("tick")}"
+    ([switched], [resumed]) => {
+      length = Int(resumed - switched).with_noun("tick")
+      "at tick {Int(switched).with_commas()}, stopped for {length}"
+    }
     ([switched], []) => "at tick {Int(switched).with_commas()}, never ran again"
     else => "never"
   }

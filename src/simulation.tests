@@ -300,7 +300,7 @@ test "a move goes the same way however late it begins" (move: SmallMove, lead: u
     == outcome_of(small_machine, move.steps(), settings).history
 }
 
-test "with pre-copy on any link, each step runs once, on one host at a time, and reads as it should" (
+test "with pre-copy, each step runs once, on one host at a time, and reads as it should" (
   move: SmallMove,
   lead: u8,
 ) {
