@@ -1,7 +1,12 @@
 # Notes
 
 ## Open questions about the spec
-None.
+- **Should a cancel work between the switch and the handover's answer?** The ticket on `--cancel`
+  only lists it as refused once the source has had the answer. But until then, the source can't tell
+  a lost handover from a late one or a lost answer, so the destination may be running the machine.
+  Carrying on at the source would break rule 7. So a cancel is refused from the switch on, even if
+  the handover was in fact lost. To allow it, the destination would have to agree first, and then it
+  couldn't take effect at once or in an outage.
 
 ## Rules that must always hold
 1. Every read returns what it would have without the move. The machine never uses a stale copy.
@@ -9,9 +14,12 @@ None.
 3. A page that the machine has demanded goes ahead of predicted ones.
 4. The source keeps everything until the destination has the machine and every page's current copy,
    and has confirmed them.
-5. A broken connection only pauses the move. Unless a host crashes, the move and the trace finish.
+5. A broken connection only pauses the move. Unless a host crashes, the trace finishes, and so does
+   a move that isn't cancelled.
 6. The report never calls a machine recoverable when some of its memory is gone or stale.
 7. The machine never runs on both hosts at once, and no step is skipped or run twice.
+8. After a cancel, the source sends nothing and keeps all of its memory.
+9. A refused cancel changes nothing but its own row and its line in the log.
 
 ## Other rules
 - Without pre-copy, the machine is already at the destination at tick 0, and there's no handover.
@@ -24,7 +32,8 @@ None.
   machine is lost.
 - A crashed host never comes back. What it had sent still arrives, and nothing more is sent. After
   the source crashes, the machine runs on until it needs a page that never came.
-- A crash doesn't happen if both the trace and the move have finished before its tick.
+- A crash doesn't happen if, before its tick, the trace has finished and the move has finished or
+  been cancelled.
 - An outage loses every message in flight, and both hosts learn of it at once. The machine keeps
   running on the pages that it has. Outages that overlap or touch make one pause.
 - A page that's demanded while it's in flight isn't sent again until that copy times out. Of several
@@ -48,9 +57,9 @@ None.
   the sweep to come round again.
 - Any write at the source, even of the same value, makes all earlier copies of its page stale. Their
   confirmations and their timeouts count for nothing.
-- The switch comes at the first tick when the connection is up, neither host has crashed, and either
-  tick TICKS has been reached or every page's current copy is confirmed. It comes even if the trace
-  has finished, and a trace that ends at that tick has finished.
+- The switch comes at the first tick when the connection is up, neither host has crashed, the move
+  isn't cancelled, and either tick TICKS has been reached or every page's current copy is confirmed.
+  It comes even if the trace has finished, and a trace that ends at that tick has finished.
 - At the switch the machine stops, and the source sends a handover, which says which copies are
   stale. Until that's answered, it's repeated after each longest round trip, and when an outage
   ends. From the switch, the source chooses pages as it does without pre-copy.
@@ -62,6 +71,20 @@ None.
 - "Pre-copy" counts the copies sent before the switch, even lost ones, and how many of those a write
   at the source made stale. They count in "Pages sent" too.
 - "Switch" gives the ticks until the handover first arrived, even if the trace had finished. It says
-  `never ran again` if none arrived, and `never` if a crash came before the switch.
+  `never ran again` if none arrived, and `never` if a crash or a cancel came before the switch.
 - If the destination alone crashes before the switch, the trace runs to its end at the source. If
   the source alone crashes and no handover ever arrives, the machine is lost, whatever was copied.
+
+### With `--cancel AT`
+- Within its tick, the cancel comes after crashes and after the source takes in messages, but before
+  it decides whether to switch.
+- It's carried out if there's pre-copy, and the source has neither crashed nor switched, even in an
+  outage or after the destination has crashed. Otherwise it's refused.
+- After a cancel, the machine runs the rest of its trace at the source, and the move is `unfinished`.
+  Pages on their way still arrive, unless an outage or a crash loses them. Writes still make copies
+  stale, and "Pre-copy" counts those. No copy times out.
+- From the cancel's tick on, an outage isn't a pause and isn't logged. A pause that's under way ends
+  at the cancel, unless a crash has left it open.
+- A crash after a cancel is judged as one before the switch is.
+- The report always has a "Cancel" row. The log shows the cancel or its refusal, unless both the
+  trace and the move finished before AT. So a run that a crash has stopped still lasts until AT.
