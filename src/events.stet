@@ -29,6 +29,8 @@ pub type Event =
   | switched
   | handover_sent
   | released
+  | cancelled
+  | cancel_refused
   // Faults
   | paused
   | resumed
@@ -50,6 +52,8 @@ pub fn Event.description(self) -> Text {
     :switched => "source stops the machine for the switch"
     :handover_sent => "source sends the handover"
     :released => "source releases its memory"
+    :cancelled => "source cancels the move, and keeps the machine"
+    :cancel_refused => "cancel is refused"
     :paused => "connection breaks, and the move pauses"
     :resumed => "connection is back, and the move resumes"
     :crashed(host) => "{host.name} crashes"

@@ -103,7 +103,9 @@ pub fn Tally.record(edit self, now: Tick, event: Event) {
       | :dropped(_)
       | :timed_out(_)
       | :switched
-      | :handover_sent => {}
+      | :handover_sent
+      | :cancelled
+      | :cancel_refused => {}
   }
 }
 

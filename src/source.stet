@@ -1,5 +1,6 @@
 // The rules of the machine's old host. It sends each page until the destination confirms it. With
-// pre-copy, it also runs the machine at first, and then hands it over.
+// pre-copy, it also runs the machine at first, and then hands it over, unless the move is
+// cancelled.
 import sorted { SortedMap }
 import ./events { Event, Reason, Tick }
 import ./memory { PageNumber }
@@ -11,8 +12,9 @@ import ./versions { Version }
 // Of a page's current copy.
 pub type Status = waiting | in_flight | confirmed
 
-// The phase only goes forward. It's `handed_over` once the handover has been answered.
-pub type Phase = running | handing_over(Frozen<Handover>) | handed_over
+// The phase only goes forward. It's `handed_over` once the handover has been answered. A move
+// that's `cancelled` stays so, and its machine goes on running here.
+pub type Phase = running | cancelled | handing_over(Frozen<Handover>) | handed_over
 
 type Timer { page: PageNumber, version: Version, due: Tick }
 
@@ -108,8 +110,22 @@ pub fn Source.has_released(self) -> Bool {
   @unconfirmed_count == 0 and @phase is :handed_over
 }
 
-// Whether the switch is yet to come, even if the trace has finished.
-pub fn Source.is_running(self) -> Bool { @phase is :running }
+// Whether the machine has yet to stop for a switch, even if the trace has finished.
+pub fn Source.is_running(self) -> Bool { @phase is :running | :cancelled }
+
+pub fn Source.is_cancelled(self) -> Bool { @phase is :cancelled }
+
+// It's too late once the handover has been sent, even if there's no answer. The source can't tell
+// whether the handover or only its answer was lost, so the destination may be running the machine.
+pub fn Source.can_cancel(self) -> Bool { @phase is :running }
+
+// Gives up the move, and keeps the machine.
+pub fn Source.cancel(edit self, edit log: List<Event>) {
+  proved require @can_cancel()
+
+  @phase = :cancelled
+  log.push(:cancelled)
+}
 
 // Whether a demand for the page is on record, or no longer needs to be.
 pub spec fn Source.has_heard_demand(self, page: PageNumber) -> Bool {
@@ -173,10 +189,11 @@ fn release(edit original: Original, edit timers: Deque<Timer>, edit log: List<Ev
 // and returns the handover if it's time to send it.
 pub fn Source.hand_over(edit self, now: Tick, edit log: List<Event>) -> Frozen<Handover>? {
   claim @is_running()
-    == ((old self).is_running() and now < old @handover_due and @unconfirmed_count > 0)
+    == ((old self).is_cancelled()
+      or ((old self).is_running() and now < old @handover_due and @unconfirmed_count > 0))
   claim if result is some(sent) { not @is_running() and @original.is_described_by(sent) }
 
-  if @is_running() and (now >= @handover_due or @unconfirmed_count == 0) {
+  if @phase is :running and (now >= @handover_due or @unconfirmed_count == 0) {
     @phase = :handing_over(Frozen.of(@original.stop(now, edit log)))
     @handover_due = now
     log.push(:switched)
@@ -190,7 +207,7 @@ pub fn Source.hand_over(edit self, now: Tick, edit log: List<Event>) -> Frozen<H
 }
 
 pub fn Source.next_handover(self) -> Tick? {
-  if @phase is :handed_over { none } else { @handover_due }
+  if @phase is :handed_over | :cancelled { none } else { @handover_due }
 }
 
 // Runs the machine, unless it has stopped. A page that it writes to has to be sent again.

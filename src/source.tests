@@ -146,3 +146,27 @@ test "the switch comes early once every page is confirmed" {
   expect source.hear([:confirm(0, 0)]) == []
   expect source.events_at(2) == [:switched, :handover_sent]
 }
+
+test "after a cancel, the machine runs on, and the source neither switches nor releases" {
+  var source = running_source("pages 1\ncompute 1\ncompute 1", precopy: 1), log = List<Event>()
+  _ = source.events_at(0)
+  _ = source.drain(0)
+  source.cancel(edit log)
+  expect log == [:cancelled] and source.next_handover() is none
+  expect source.hear([:confirm(0, 0)]) == []
+  expect source.events_at(1) is [:ran(_)]
+  expect source.events_at(2) == [:trace_finished]
+  expect source.original.pages == memory.initial(1)
+}
+
+test "a move can't be cancelled from the switch on, whether or not the handover is answered" {
+  var source = running_source("pages 1", precopy: 1)
+  expect source.can_cancel()
+  _ = source.events_at(1)
+  expect not source.can_cancel()
+  source.lose_connection()
+  expect not source.can_cancel()
+  _ = source.hear([:took_over])
+  expect not source.can_cancel()
+  expect not source_of(1).can_cancel()
+}
