@@ -25,6 +25,7 @@ data TinyMove {
   outages: [(Early, Short)?; 4],
   source_crash: Early?,
   destination_crash: Early?,
+  cancel_at: Early,
 }
 
 // A copy is known by its position in `copies`.
@@ -56,6 +57,7 @@ type Model {
   is_handover_due: Bool = false,
   is_answered: Bool = false,
   has_released: Bool = false,
+  is_cancelled: Bool = false,
   // The destination
   held: Map<PageNumber, Size> = Map(),
 }
@@ -168,6 +170,12 @@ fn Model.choose(edit self) -> (PageNumber, Reason)? {
   (page, :background)
 }
 
+fn Model.cancel_if_due(edit self) {
+  if @settings.cancel_at != Tick(@now) { return }
+  @is_cancelled = @host == :source and @is_up(:source)
+  @log(if @is_cancelled { :cancelled } else { :cancel_refused })
+}
+
 fn Model.run_source(edit self) {
   for message in @arrivals() {
     if message is :confirmation(id) { @copies[id].is_confirmed = true }
@@ -180,6 +188,8 @@ fn Model.run_source(edit self) {
     @log(:released)
   }
 
+  @cancel_if_due()
+  if @is_cancelled { return @run_machine() }
   if @host == :source and @can_send() and (@now >= @settings.precopy or @is_all_confirmed()) {
     @finish_if_due()
     @host = none
@@ -213,14 +223,17 @@ fn expected_history(steps: [Step], settings: Settings) -> List<(Tick, Event)> {
     }
 
     if model.is_up(:destination) { model.run_destination() }
-    if model.is_up(:source) { model.run_source() }
+    if model.is_up(:source) { model.run_source() } else { model.cancel_if_due() }
     if model.is_finished and model.has_released { break }
+    if model.is_finished and model.is_cancelled {
+      model.settings.crashes.retain(crash => crash.at <= now)
+    }
   }
 
   model.history
 }
 
-fn check(move: TinyMove, crashes: [Crash]) {
+fn check(move: TinyMove, crashes: [Crash], cancel_at: Tick?) {
   steps: List<Step> = move.steps.filter_map(step => match try step {
     :read(page) => Step.read(Address { page, word: 0 })
     :write(page) => Step.write(Address { page, word: 0 }, 0)
@@ -236,6 +249,7 @@ fn check(move: TinyMove, crashes: [Crash]) {
       .filter_map(span => span)
       .map(((start, length)) => Outage { start, length }),
     crashes,
+    cancel_at,
   }
 
   // The report's model covers stalls and faults.
@@ -250,10 +264,11 @@ fn check(move: TinyMove, crashes: [Crash]) {
   expect history == expected_history(steps, settings)
 }
 
-test "pre-copy goes as a plain model does, through outages and crashes" (move: TinyMove) {
+test "pre-copy goes as a plain model does, through outages, crashes and a cancel" (move: TinyMove) {
+  cancel_at = each<Tick?>(none, move.cancel_at)
   var crashes = List<Crash>()
-  check(move, crashes)
+  check(move, crashes, cancel_at)
   if move.source_crash is some(at) { crashes.push(Crash { host: :source, at }) }
   if move.destination_crash is some(at) { crashes.push(Crash { host: :destination, at }) }
-  check(move, crashes)
+  check(move, crashes, cancel_at)
 }

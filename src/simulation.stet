@@ -24,6 +24,7 @@ pub data Settings {
   seed: Int = 1,
   outages: List<Outage> = [],
   crashes: List<Crash> = [],
+  cancel_at: Tick? = none,
 }
 
 pub type Simulation {
@@ -32,6 +33,7 @@ pub type Simulation {
   pub readonly now: Tick = 0,
   pub readonly crashed: List<Host> = [],
   upcoming_crashes: Deque<Crash>,  // soonest first
+  upcoming_cancel: Tick?,
   transfers: Channel<Transfer>,
   handovers: Channel<Frozen<Handover>>,
   notices: Channel<Notice>,
@@ -104,9 +106,11 @@ pub fn run(
   // Every read returns what it would have without the move.
   claim result.reads() == unmoved.reads(image, steps, result.steps_done())
 
-  // Unless a host crashes, a run only ends once the whole trace has run and every page has moved.
+  // Unless a host crashes or the move is cancelled, a run only ends once the whole trace has run
+  // and every page has moved.
   claim if settings.crashes.is_empty() { result.crashed.is_empty() }
-  claim if result.crashed.is_empty() {
+  claim if settings.cancel_at is none { not result.source.is_cancelled() }
+  claim if result.crashed.is_empty() and not result.source.is_cancelled() {
     result.destination.machine.steps_done == steps.size
       and result.destination.machine.pages.missing_count == 0
       and result.source.has_released()
@@ -167,6 +171,7 @@ fn Simulation.new(image: [Page], steps: [Step], settings: Settings) -> Simulatio
     ),
     destination: Destination(moved, timeout: round_trip + settings.page_interval),
     upcoming_crashes: Deque.of(settings.crashes.sorted_by(crash => crash.at)),
+    upcoming_cancel: settings.cancel_at,
     transfers: Channel(settings.conditions, random.stream(settings.seed, 0)),
     handovers: Channel(settings.conditions, random.stream(settings.seed, 2)),
     notices: Channel(settings.conditions, random.stream(settings.seed, 1)),
@@ -208,14 +213,34 @@ fn Simulation.run_tick(edit self, edit log: List<Event>) {
   @apply_crashes(edit log)
   @update_connection(edit log)
   if not @crashed.has(:destination) { @run_destination(edit log) }
-  if not @crashed.has(:source) { @run_source(edit log) }
+  if @crashed.has(:source) { @apply_cancel(edit log) } else { @run_source(edit log) }
 }
 
-fn Simulation.is_moving(self) -> Bool { @crashed.is_empty() and not @source.has_released() }
+// The move is over from the start of its cancel's tick, so an outage that begins then is no pause.
+fn Simulation.is_moving(self) -> Bool {
+  is_cancelled = @source.is_cancelled() or (@is_cancel_due() and @source.can_cancel())
+  @crashed.is_empty() and not @source.has_released() and not is_cancelled
+}
 
 fn Simulation.can_send(self) -> Bool { @crashed.is_empty() and @is_connected }
 
+fn Simulation.can_source_send(self) -> Bool { @can_send() and not @source.is_cancelled() }
+
+fn Simulation.is_cancel_due(self) -> Bool { @upcoming_cancel is some(at) and at <= @now }
+
+fn Simulation.apply_cancel(edit self, edit log: List<Event>) {
+  if not @is_cancel_due() { return }
+  @upcoming_cancel = none
+  if @source.can_cancel() and not @crashed.has(:source) {
+    @source.cancel(edit log)
+  } else {
+    log.push(:cancel_refused)
+  }
+}
+
 fn Simulation.apply_crashes(edit self, edit log: List<Event>) {
+  // Once the trace and the move are both over, the run only goes on for the pages on their way.
+  if @source.is_cancelled() and @source.next_step() is none { @upcoming_crashes.clear() }
   while @upcoming_crashes.first() is some(crash) and crash.at <= @now {
     @crashed.push(crash.host)
     log.push(:crashed(crash.host))
@@ -312,9 +337,10 @@ fn Simulation.run_source(edit self, edit log: List<Event>) {
   }
 
   @deliver_notices(edit log)
-  if @can_send() { @send_handover(edit log) }
+  @apply_cancel(edit log)
+  if @can_source_send() { @send_handover(edit log) }
   @source.run(@now, edit log)
-  if not @can_send() { return }
+  if not @can_source_send() { return }
   @source.expire(@now, edit log)
   if @now >= @link_free_at and @source.send(@now, edit log) is some(transfer) {
     @transfers.send(transfer, @now)
@@ -349,7 +375,7 @@ fn Simulation.next_tick(self) -> Tick? {
   proved require @is_connected == (@now >= @schedule.broken_until)
 
   // The hosts never both wait for something that isn't coming.
-  claim if result is none and @crashed.is_empty() {
+  claim if result is none and @crashed.is_empty() and not @source.is_cancelled() {
     @destination.machine.state is :finished and @source.has_released()
   }
 
@@ -364,9 +390,10 @@ fn Simulation.next_tick(self) -> Tick? {
     @transfers.next_arrival(),
     @handovers.next_arrival(),
     @notices.next_arrival(),
-    if @can_send() { @next_send() } else { none },
+    if @can_source_send() { @next_send() } else { none },
     @schedule.next_change(@now),
     @upcoming_crashes.first()?.at,
+    @upcoming_cancel,
   ])
 }
 

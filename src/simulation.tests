@@ -218,8 +218,13 @@ test "recovery is possible exactly if the survivor has the whole machine" (
   expect reads == reads_without_a_move(move.steps())[..reads.size]
 }
 
-test "skipping idle ticks changes nothing" (move: SmallMove, crash: (Host, u8)?, precopy: u8) {
-  link = move.settings(each(0, precopy))
+test "skipping idle ticks changes nothing" (
+  move: SmallMove,
+  crash: (Host, u8)?,
+  precopy: u8,
+  cancel_at: u8,
+) {
+  link = Settings { ..move.settings(each(0, precopy)), cancel_at: each<Tick?>(none, cancel_at) }
   settings = if crash is some((host, at)) { crashing(host, at, link) } else { link }
   outcome = outcome_of(small_machine, move.steps(), settings)
   var slow = Simulation(memory.initial(small_machine), move.steps(), settings)
@@ -365,4 +370,61 @@ test "after the switch, stale pages go in order, until a demand and its hint arr
   expect outcome.ticks_of(:sent(1, :background)) == [1, 5]
   expect outcome.ticks_of(:sent(90, :demanded)) == [14]
   expect outcome.ticks_of(:sent(91, :predicted)) == [15]
+}
+
+test "a cancel keeps the machine at the source, or else changes nothing" (
+  move: SmallMove,
+  crashes: Crashes,
+  precopy: u8,
+  at: u8,
+) {
+  settings = Settings { ..move.settings(each(0, precopy)), crashes: each([], crashes.list()) }
+  plain = outcome_of(small_machine, move.steps(), settings)
+  outcome = outcome_of(small_machine, move.steps(), Settings { ..settings, cancel_at: at })
+  is_too_late = plain.ticks_of(:switched).any(tick => tick < at)
+    or plain.ticks_of(:crashed(:source)).any(tick => tick <= at)
+  if settings.precopy == 0 or is_too_late {
+    expect outcome.history.filter(((_, event)) => event is not :cancel_refused) == plain.history
+    expect outcome.end.reads() == plain.end.reads()
+    expect recovery.judge(outcome.end) == recovery.judge(plain.end)
+    return
+  }
+
+  expect outcome.ticks_of(:cancelled) == [at]
+  expect outcome.history.filter(((tick, _)) => tick < at)
+    == plain.history.filter(((tick, _)) => tick < at)
+  for (tick, event) in outcome.history {
+    if tick >= at {
+      expect event is :cancelled
+        | :ran(_)
+        | :trace_finished
+        | :installed(_)
+        | :late_copy_ignored(_)
+        | :crashed(_)
+    }
+  }
+
+  expect outcome.end.source.original.pages.size == small_machine
+  if not outcome.end.crashed.has(:source) {
+    expect outcome.end.reads() == reads_without_a_move(move.steps())
+  }
+}
+
+// The handover goes at tick 2. The outages lose it on its way, or lose its answer.
+test "a cancel is refused while the handover is unanswered, so each step still runs once" {
+  link = each(good_link, broken(3, 20), broken(8, 20))
+  at = each(3..12)
+  input = "pages 1\n" + "compute 1\n".repeat(30)
+  outcome = play(input, Settings { ..link, precopy: 2, cancel_at: at })
+  expect outcome.ticks_of(:cancel_refused) == [at]
+  expect outcome.ticks_of(:ran(:compute(1))).size == 30 and outcome.end.source.has_released()
+}
+
+test "a crash doesn't happen once the trace has finished and the move has been cancelled" {
+  host = each(Host.all)
+  (length, cancel_at) = each((2, 6), (6, 2), (6, 6))
+  settings = Settings { ..good_link, precopy: 50, cancel_at }
+  expect play("pages 9\ncompute {length}", crashing(host, 6, settings)).end.crashed == [host]
+  end = play("pages 9\ncompute {length}", crashing(host, 7, settings)).end
+  expect end.crashed == [] and end.destination.machine.pages.missing_count == 9 - cancel_at
 }
