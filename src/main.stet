@@ -2,6 +2,7 @@
 import cli
 import io
 import system
+import ./events { Tick }
 import ./memory
 import ./network { Conditions, Percent, TicksOrZero }
 import ./outages { Outage, ScheduledTick }
@@ -17,6 +18,7 @@ data Options {
   page_interval: Ticks = 1,               // send one page in this many ticks
   lookahead: Lookahead = 64,              // predict this far ahead, or with 0, copy in page order
   precopy: TicksOrZero = 0,               // run at the source and copy for this long, then switch
+  cancel: ScheduledTick?,                 // call off the move at this tick, if not yet switched
   jitter: TicksOrZero = 0,                // delay each message by up to this much more
   loss: Percent = 0,                      // lose this share of messages
   duplication: Percent = 0,               // deliver this share of messages twice
@@ -34,6 +36,7 @@ Options is cli.Cli {
   page_interval as "--page-interval TICKS",
   lookahead as "--lookahead PAGES",
   precopy as "--precopy TICKS",
+  cancel as "--cancel AT",
   jitter as "--jitter TICKS",
   loss as "--loss PERCENT",
   duplication as "--duplication PERCENT",
@@ -59,13 +62,15 @@ fn Options.settings(self) -> Settings {
     seed: @seed,
     outages: @outages.map(((start, length)) => Outage { start, length }),
     crashes,
+    cancel_at: @cancel.map(at => Tick(at)),
   }
 }
 
 fn print_move(options: Options, given: Trace) {
-  var tally = Tally(has_precopy: options.precopy > 0)
+  settings = options.settings()
+  var tally = Tally(has_precopy: settings.precopy > 0, cancel_at: settings.cancel_at)
   image = memory.initial(given.page_count)
-  end = simulation.run(image, given.steps, options.settings(), (now, event) => {
+  end = simulation.run(image, given.steps, settings, (now, event) => {
     tally.record(now, event)
     if options.log { Console.print("{now}: {event.description()}") }
   })

@@ -422,3 +422,187 @@ test "pre-copy lasts from 0 to a billion ticks, and 0 is the default" with scena
     }
   })
 }
+
+test "a cancel goes ahead of the switch, and later writes make copies stale" with scenarios {
+  options = "--precopy 4 --cancel 4 --latency 2 --lookahead 0"
+  input = "pages 8\nread 5 0\nwrite 0 0 7\ncompute 4\nwrite 2 1 9\nread 7 1\nread 0 0"
+  with_tool(() => {
+    expect run_command(options, input: input) == printed("""
+      Trace        finished at tick 9, 6 of 6 steps run
+      Move         unfinished, 2 of 8 pages arrived
+      Pre-copy     4 sent, 2 stale
+      Switch       never
+      Cancel       at tick 4
+      Stalls       0
+      Pages sent   4 (0 demanded, 0 predicted, 4 background)
+      Late copies  0 ignored
+      Pauses       0
+      Crashes      none
+      Recovery     not needed
+      """)
+  })
+}
+
+test "a cancel ends a pause, and the source outlives a crash of the destination" with scenarios {
+  options = "--precopy 5 --cancel 9 --latency 2 --lookahead 0"
+    + " --outage 3 10 --outage 16 2 --crash-destination 18"
+  input = "pages 6\nwrite 0 0 7\ncompute 20\nread 5 0"
+  with_tool(() => {
+    expect run_command(options, input: input) == printed("""
+      Trace        finished at tick 22, 3 of 3 steps run
+      Move         unfinished, 1 of 6 pages arrived
+      Pre-copy     3 sent, 0 stale
+      Switch       never
+      Cancel       at tick 9
+      Stalls       0
+      Pages sent   3 (0 demanded, 0 predicted, 3 background)
+      Late copies  0 ignored
+      Pauses       1 (6 ticks in all, longest 6)
+      Crashes      destination at tick 18
+      Recovery     possible: the source still has the machine, and carries on
+      """)
+  })
+}
+
+test "pages on their way arrive after a cancel, and a late crash doesn't happen" with scenarios {
+  options = "--precopy 50 --cancel 5 --latency 2 --lookahead 0 --crash-source 6"
+  input = "pages 8\nread 1 0\nwrite 7 0 1"
+  with_tool(() => {
+    expect run_command(options, input: input) == printed("""
+      Trace        finished at tick 2, 2 of 2 steps run
+      Move         unfinished, 5 of 8 pages arrived
+      Pre-copy     5 sent, 0 stale
+      Switch       never
+      Cancel       at tick 5
+      Stalls       0
+      Pages sent   5 (0 demanded, 0 predicted, 5 background)
+      Late copies  0 ignored
+      Pauses       0
+      Crashes      none
+      Recovery     not needed
+      """)
+  })
+}
+
+test "the machine is lost if the source crashes after a cancel" with scenarios {
+  options = "--precopy 20 --cancel 3 --latency 2 --lookahead 0 --crash-source 7"
+  input = "pages 2\ncompute 10\nread 0 0"
+  with_tool(() => {
+    expect run_command(options, input: input) == printed("""
+      Trace        unfinished, 1 of 2 steps run
+      Move         unfinished, 2 of 2 pages arrived
+      Pre-copy     2 sent, 0 stale
+      Switch       never
+      Cancel       at tick 3
+      Stalls       0
+      Pages sent   2 (0 demanded, 0 predicted, 2 background)
+      Late copies  0 ignored
+      Pauses       0
+      Crashes      source at tick 7
+      Recovery     impossible: the machine never reached the destination
+      """)
+  })
+}
+
+test "a cancel is refused once the handover has been answered" with scenarios {
+  options = "--precopy 5 --cancel 14 --latency 2 --lookahead 0 --page-interval 2"
+  input = "pages 8\nread 5 0\nwrite 0 0 7\ncompute 4\nread 1 0\nread 7 1\nread 0 0"
+  with_tool(() => {
+    expect run_command(options, input: input) == printed("""
+      Trace        finished at tick 16, 6 of 6 steps run
+      Move         finished at tick 20, 8 of 8 pages arrived
+      Pre-copy     3 sent, 1 stale
+      Switch       at tick 5, stopped for 2 ticks
+      Cancel       refused at tick 14
+      Stalls       1 (5 ticks in all, longest 5)
+      Pages sent   9 (1 demanded, 0 predicted, 8 background)
+      Late copies  0 ignored
+      Pauses       0
+      Crashes      none
+      Recovery     not needed
+      """)
+  })
+}
+
+test "a cancel is refused without pre-copy" with scenarios {
+  options = "--cancel 1 --latency 2 --lookahead 0"
+  input = "pages 2\nread 1 0"
+  with_tool(() => {
+    expect run_command(options, input: input) == printed("""
+      Trace        finished at tick 4, 1 of 1 step run
+      Move         finished at tick 5, 2 of 2 pages arrived
+      Cancel       refused at tick 1
+      Stalls       1 (3 ticks in all, longest 3)
+      Pages sent   2 (0 demanded, 0 predicted, 2 background)
+      Late copies  0 ignored
+      Pauses       0
+      Crashes      none
+      Recovery     not needed
+      """)
+  })
+}
+
+test "after a cancel, the reads are as without the move" with scenarios {
+  options =
+    "--precopy 8 --cancel 6 --latency 1 --jitter 9" + " --loss 30 --duplication 60 --seed 3 --reads"
+  input = """
+    pages 12
+    read 0 0
+    write 0 0 1
+    write 11 7 -2
+    compute 5
+    read 0 0
+    write 0 0 3
+    read 11 7
+    read 0 0
+    read 9 4
+    """
+  with_tool(() => {
+    expect run_command(options, input: input) == printed("0\n1\n-2\n3\n904")
+  })
+}
+
+test "a cancel's tick is from 0 to 10^18" with scenarios {
+  with_tool(() => {
+    expect run_command("small --precopy 5 --cancel 0").stdout.contains("Cancel       at tick 0\n")
+    expect run_command("small --precopy 5 --cancel 1000000000000000000").stdout
+      .contains("Cancel       refused at tick 1,000,000,000,000,000,000\n")
+    for at in ["1000000000000000001", "-1"] {
+      refusal = run_command("--precopy 5 --cancel {at}", input: "pages 1\n")
+      expect refusal.exit_code == 2 and refusal.stdout == ""
+      expect refusal.stderr.contains("1000000000000000000")
+    }
+  })
+}
+
+fn log_with(options: Str) -> Text {
+  run_command("--log --reads --latency 1 {options}", input: "pages 1\ncompute 3").stdout
+}
+
+test "the log shows a cancel or its refusal, unless everything has finished" with scenarios {
+  with_tool(() => {
+    expect log_with("--precopy 9 --cancel 2 --outage 2 5") == """
+      0: machine runs compute 3
+      0: source sends page 0 (background)
+      1: destination installs page 0
+      2: source cancels the move, and keeps the machine
+      3: machine finishes its trace
+
+      """
+    expect log_with("--precopy 9 --cancel 4") == """
+      0: machine runs compute 3
+      0: source sends page 0 (background)
+      1: destination installs page 0
+      2: source stops the machine for the switch
+      2: source sends the handover
+      3: destination gets the handover, and takes over the machine
+      4: machine finishes its trace
+      4: source releases its memory
+      4: cancel is refused
+
+      """
+    expect log_with("--precopy 9 --cancel 5") == log_with("--precopy 9")
+    expect log_with("--precopy 9 --cancel 50 --crash-source 0")
+      == "0: source crashes\n50: cancel is refused\n"
+  })
+}

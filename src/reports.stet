@@ -71,6 +71,7 @@ fn Precopy.switch_summary(self) -> Text {
 
 pub type Tally {
   precopy: Precopy?,
+  cancel_at: Tick?,
   stalls: Waits = Waits {},
   pauses: Waits = Waits {},
   sent: List<Int> = List.filled(Reason.all.size, 0),  // for each reason
@@ -80,8 +81,8 @@ pub type Tally {
   crashes: List<Crash> = [],
 }
 
-pub fn Tally.new(has_precopy: Bool = false) -> Tally {
-  Tally { precopy: if has_precopy { Precopy {} } else { none } }
+pub fn Tally.new(has_precopy: Bool = false, cancel_at: Tick? = none) -> Tally {
+  Tally { precopy: if has_precopy { Precopy {} } else { none }, cancel_at }
 }
 
 pub fn Tally.record(edit self, now: Tick, event: Event) {
@@ -91,6 +92,7 @@ pub fn Tally.record(edit self, now: Tick, event: Event) {
     :stall_ended => @stalls.end(now)
     :paused => @pauses.begin(now)
     :resumed => @pauses.end(now)
+    :cancelled => if @pauses.open_since is not none and @crashes.is_empty() { @pauses.end(now) }
     :sent(_, reason) => @sent[Int(reason)] += 1
     :late_copy_ignored(_) => @late_copies += 1
     :trace_finished => @trace_finished_at = now
@@ -104,7 +106,6 @@ pub fn Tally.record(edit self, now: Tick, event: Event) {
       | :timed_out(_)
       | :switched
       | :handover_sent
-      | :cancelled
       | :cancel_refused => {}
   }
 }
@@ -129,7 +130,13 @@ pub fn Tally.report(self, end: Simulation) -> Text {
     ["Recovery", recovery.judge(end).description()],
   ]
 
-  unicode.format_table(progress + precopy_rows + details, [])
+  unicode.format_table(progress + precopy_rows + @cancel_rows(end) + details, [])
+}
+
+// A cancel that comes after the run has ended is refused too, though it has no event.
+fn Tally.cancel_rows(self, end: Simulation) -> List<List<Text>> {
+  at = tick_text(@cancel_at else return [])
+  [["Cancel", if end.source.is_cancelled() { "at tick {at}" } else { "refused at tick {at}" }]]
 }
 
 fn arrived_count(end: Simulation) -> Int {
