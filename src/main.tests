@@ -56,22 +56,28 @@ test "the report shows where a crash stopped the machine" with scenarios {
   })
 }
 
-fn arguments_for(move: SmallMove, crashes: Crashes, precopy: u8) -> Text {
+fn arguments_for(move: SmallMove, crashes: Crashes, precopy: u8, cancel_at: u8?) -> Text {
   var line = "--latency {move.latency} --jitter {move.jitter else 0} --seed {move.seed}"
   line.add(" --loss {move.loss} --duplication {move.duplication}")
   line.add(" --page-interval {move.page_interval} --lookahead {move.lookahead else 0}")
   if precopy > 0 { line.add(" --precopy {precopy}") }
+  if cancel_at is some(at) { line.add(" --cancel {at}") }
   for (start, length) in move.outages { line.add(" --outage {start} {length}") }
   for crash in crashes.list() { line.add(" --crash-{crash.host.name} {crash.at}") }
   line
 }
 
-fn check_report(move: SmallMove, crashes: Crashes, precopy: u8 = 0) {
-  settings = Settings { ..move.settings(precopy), crashes: crashes.list() }
+fn check_report(move: SmallMove, crashes: Crashes, precopy: u8 = 0, cancel_at: u8? = none) {
+  settings = Settings {
+    ..move.settings(precopy),
+    crashes: crashes.list(),
+    cancel_at: cancel_at.map(at => Tick(at)),
+  }
+
   outcome = outcome_of(small_machine, move.steps(), settings)
   input = "pages {small_machine}\n" + move.steps().map(step => step.line()).join("\n")
-  expect run_command(arguments_for(move, crashes, precopy), input: input)
-    == printed(expected_report(move, crashes, precopy, outcome))
+  expect run_command(arguments_for(move, crashes, precopy, cancel_at), input: input)
+    == printed(expected_report(move, crashes, precopy, cancel_at, outcome))
 }
 
 test "on any link, the report agrees with a plain model" (move: SmallMove, crashes: Crashes)
@@ -93,26 +99,46 @@ test "with pre-copy too, the report agrees with the model" (
   })
 }
 
+test "with a cancel too, the report agrees with the model" (
+  move: SmallMove,
+  crashes: Crashes,
+  precopy: u8,
+  cancel_at: u8,
+) with scenarios {
+  with_tool(() => {
+    check_report(move, Crashes { source_at: none, destination_at: none }, precopy, cancel_at)
+    check_report(move, crashes, precopy, cancel_at)
+  })
+}
+
+const bumpy_move = SmallMove {
+  small_steps: [:read(11, 0), :write(4, 1, 7), :compute(3)],
+  latency: 2,
+  jitter: 2,
+  loss: 20,
+  duplication: 30,
+  page_interval: 1,
+  lookahead: 2,
+  seed: 1,
+  outages: [(0, 2), (12, 4), (16, 2)],
+}
+
 // Generated crashes seldom fall on the very tick at which a stall or a pause begins or ends.
 test "the report agrees with the model at each tick of a crash" with scenarios {
-  move = SmallMove {
-    small_steps: [:read(11, 0), :write(4, 1, 7), :compute(3)],
-    latency: 2,
-    jitter: 2,
-    loss: 20,
-    duplication: 30,
-    page_interval: 1,
-    lookahead: 2,
-    seed: 1,
-    outages: [(0, 2), (12, 4), (16, 2)],
-  }
-
   precopy = each<u8>(0, 4, 13)
   with_tool(() => {
     for at in 0..50 {
-      check_report(move, Crashes { source_at: u16(at), destination_at: none }, precopy)
-      check_report(move, Crashes { source_at: none, destination_at: u16(at) }, precopy)
+      check_report(bumpy_move, Crashes { source_at: u16(at), destination_at: none }, precopy)
+      check_report(bumpy_move, Crashes { source_at: none, destination_at: u16(at) }, precopy)
     }
+  })
+}
+
+test "the report agrees with the model at each tick of a cancel" with scenarios {
+  precopy = each<u8>(0, 4, 13)
+  crashes = Crashes { source_at: each<u16?>(none, 14), destination_at: each<u16?>(none, 14, 18) }
+  with_tool(() => {
+    for at in 0..25 { check_report(bumpy_move, crashes, precopy, u8(at)) }
   })
 }
 

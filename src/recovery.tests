@@ -1,4 +1,4 @@
-import ./events { Tick }
+import ./events { Event, Tick }
 import ./network { Conditions }
 import ./outages { Outage }
 import ./simulation { Crash, Settings }
@@ -30,9 +30,9 @@ fn expected_verdict(outcome: Outcome, page_count: Size, precopy: Int) -> Verdict
   }
 }
 
-// A crash happens at its tick, unless the trace and the move have both finished before that.
+// A crash happens at its tick, unless the trace and the move are both over before that.
 fn expected_crash(outcome: Outcome, at: Tick) -> List<Tick> {
-  endings = outcome.ticks_of(:trace_finished) + outcome.ticks_of(:released)
+  endings = [:trace_finished, :released, Event.cancelled].flat_map(event => outcome.ticks_of(event))
   if endings.count(tick => tick < at) == 2 { [] } else { [at] }
 }
 
@@ -48,8 +48,14 @@ test "the verdict and its reason follow from what happened" (
   move: SmallMove,
   crashes: Crashes,
   precopy: u8,
+  cancel_at: u8,
 ) {
-  settings = Settings { ..move.settings(each(0, precopy)), crashes: crashes.list() }
+  settings = Settings {
+    ..move.settings(each(0, precopy)),
+    crashes: crashes.list(),
+    cancel_at: each<Tick?>(none, cancel_at),
+  }
+
   check_crashes(outcome_of(small_machine, move.steps(), settings), small_machine, settings)
 }
 

@@ -88,12 +88,12 @@ fn precopy_rows(outcome: Outcome, precopy: Int) -> Text {
   "\nPre-copy     {sent} sent, {stale} stale\nSwitch       {switch}"
 }
 
-// The move lasts until `stop`, when it finishes or either host crashes.
-fn pauses_of(move: SmallMove, stop: Tick) -> Waits {
+// The move lasts until `stop`, when it finishes or either host crashes, or until an earlier cancel.
+fn pauses_of(move: SmallMove, stop: Tick, cancelled: Tick) -> Waits {
   var pauses = Waits {}, length = 0
   last_end = move.outages.map(((start, ticks)) => Int(start) + ticks).max() else 0
   for tick in 0..min(stop, last_end + 1) {
-    if move.is_broken_at(tick) {
+    if move.is_broken_at(tick) and tick < cancelled {
       length += 1
     } else if length > 0 {
       pauses.lengths.push(replace(edit length, 0))
@@ -131,7 +131,13 @@ fn crashes_of(outcome: Outcome) -> Text {
   crashes.sorted_by(crash => crash.0).map(crash => crash.1).join(", ")
 }
 
-pub fn expected_report(move: SmallMove, crashes: Crashes, precopy: Int, outcome: Outcome) -> Text {
+pub fn expected_report(
+  move: SmallMove,
+  crashes: Crashes,
+  precopy: Int,
+  cancel_at: u8?,
+  outcome: Outcome,
+) -> Text {
   steps = move.steps()
   source_stop = crashes.source_at.map(at => Int(at)) else never_tick
   destination_stop = crashes.destination_at.map(at => Int(at)) else never_tick
@@ -142,9 +148,17 @@ pub fn expected_report(move: SmallMove, crashes: Crashes, precopy: Int, outcome:
     progress.run_at_destination(steps, outcome, tick, destination_stop)
   }
 
-  pauses = pauses_of(move, min(released_at else never_tick, min(source_stop, destination_stop)))
+  var more_rows = precopy_rows(outcome, precopy), cancelled = never_tick
+  if cancel_at is some(at) {
+    has_switched = outcome.ticks_of(:switched).any(tick => tick < at)
+    is_refused = precopy == 0 or source_stop <= at or has_switched
+    more_rows.add("\nCancel       {if is_refused { "refused " } else { "" }}at tick {at}")
+    if not is_refused { cancelled = at }
+  }
+
+  move_stop = min(released_at else never_tick, min(source_stop, destination_stop))
+  pauses = pauses_of(move, move_stop, cancelled)
   arrived = outcome.arrived_count(precopy)
-  more_rows = precopy_rows(outcome, precopy)
   late = outcome.history.count(((_, event)) => event is :late_copy_ignored(_))
   demanded = copies_sent(outcome, [:demanded])
   predicted = copies_sent(outcome, [:predicted])
