@@ -131,6 +131,18 @@ pub fn run(
     result.steps_done() == steps.size
   }
 
+  // After a cancel, the source has the machine and all of its memory.
+  claim if result.source.is_cancelled() {
+    result.source.is_running()
+      and not result.destination.machine.has_arrived()
+      and result.source.original.pages.size == image.size
+  }
+
+  // A cancel is never passed over while the source is up and has the machine.
+  claim if settings.cancel_at is not none and not result.crashed.has(:source) {
+    result.source.is_cancelled() == result.source.is_running()
+  }
+
   // The verdict on recovery is stated against these, so they have to be the ones that were given.
   claim result.destination.machine.image == image and result.destination.machine.steps == steps
 
@@ -142,6 +154,14 @@ pub fn run(
 
     invariant if settings.precopy == 0 {
       not simulation.source.is_running() and simulation.source.original.steps_done == 0
+    }
+
+    invariant if settings.cancel_at is none {
+      simulation.upcoming_cancel is none and not simulation.source.is_cancelled()
+    } else {
+      simulation.upcoming_cancel is not none
+        or simulation.crashed.has(:source)
+        or not simulation.source.can_cancel()
     }
 
     simulation.run_tick(edit log)
@@ -208,6 +228,26 @@ fn Simulation.run_tick(edit self, edit log: List<Event>) {
   // Neither the switch nor anything else makes the machine skip a step or go back.
   claim (old self).steps_done() <= @steps_done() <= (old self).steps_done() + 1
 
+  // A cancel takes effect in its tick, even in an outage, unless the source has crashed or
+  // switched.
+  claim @source.is_cancelled()
+    == ((old @source).is_cancelled()
+      or ((old self).is_cancel_due() and (old @source).is_running() and not @crashed.has(:source)))
+
+  claim @upcoming_cancel == if (old self).is_cancel_due() { none } else { old @upcoming_cancel }
+
+  // A machine that has stopped at the source never runs there again.
+  claim if not (old @source).is_running() {
+    not @source.is_running() and @source.original.steps_done == old @source.original.steps_done
+  }
+
+  claim if (old @crashed).has(:source) { @crashed.has(:source) }
+  claim if (old @upcoming_crashes).is_empty() {
+    @upcoming_crashes.is_empty() and @crashed == old @crashed
+  }
+
+  claim @source.original.image == old @source.original.image
+  claim @source.original.steps == old @source.original.steps
   claim @is_connected == (@now >= @schedule.broken_until)
 
   @apply_crashes(edit log)
@@ -229,6 +269,12 @@ fn Simulation.can_source_send(self) -> Bool { @can_send() and not @source.is_can
 fn Simulation.is_cancel_due(self) -> Bool { @upcoming_cancel is some(at) and at <= @now }
 
 fn Simulation.apply_cancel(edit self, edit log: List<Event>) {
+  // A cancel that's refused only adds its line to the log.
+  claim if (old self).is_cancel_due() and not @source.is_cancelled() {
+    identical(self, Simulation { ..old self, upcoming_cancel: none })
+      and log == old log + [:cancel_refused]
+  }
+
   if not @is_cancel_due() { return }
   @upcoming_cancel = none
   if @source.can_cancel() and not @crashed.has(:source) {
@@ -239,6 +285,11 @@ fn Simulation.apply_cancel(edit self, edit log: List<Event>) {
 }
 
 fn Simulation.apply_crashes(edit self, edit log: List<Event>) {
+  claim if (old @crashed).has(:source) { @crashed.has(:source) }
+  claim if (old @upcoming_crashes).is_empty() {
+    @upcoming_crashes.is_empty() and @crashed == old @crashed
+  }
+
   // Once the trace and the move are both over, the run only goes on for the pages on their way.
   if @source.is_cancelled() and @source.next_step() is none { @upcoming_crashes.clear() }
   while @upcoming_crashes.first() is some(crash) and crash.at <= @now {
@@ -315,6 +366,16 @@ fn Simulation.run_source(edit self, edit log: List<Event>) {
     not @source.is_running() and @source.original.steps_done == old @source.original.steps_done
   }
 
+  // From the tick of a cancel on, the source sends nothing.
+  claim if @source.is_cancelled() {
+    identical(@transfers, old @transfers) and identical(@handovers, old @handovers)
+  }
+
+  claim @upcoming_cancel == if (old self).is_cancel_due() { none } else { old @upcoming_cancel }
+  claim @source.is_cancelled()
+    == ((old @source).is_cancelled()
+      or ((old self).is_cancel_due() and (old @source).is_running() and not @crashed.has(:source)))
+
   // The source hears every demand that has arrived.
   claim every packet in (old @notices).packets.items() {
     if packet.arrival <= @now and packet.message is :demand(demand) {
@@ -353,6 +414,8 @@ fn Simulation.send_handover(edit self, edit log: List<Event>) {
 }
 
 fn Simulation.deliver_notices(edit self, edit log: List<Event>) {
+  claim @source.is_running() == (old @source).is_running()
+  claim @source.is_cancelled() == (old @source).is_cancelled()
   claim every packet in (old @notices).packets.items() {
     if packet.arrival <= @now and packet.message is :demand(demand) {
       @source.has_heard_demand(demand.page)

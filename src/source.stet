@@ -63,6 +63,10 @@ pub type Source {
 
   // Once the machine has stopped here, it never runs here again.
   claim every method { (old self).is_running() or not @is_running() }
+
+  // Only a cancel gives up the move, and nothing takes it up again.
+  claim every method except [cancel] { @is_cancelled() == (old self).is_cancelled() }
+
   claim every method except [run] {
     @original.steps_done == old @original.steps_done
       and @original.versions == old @original.versions
@@ -281,6 +285,8 @@ pub fn Source.has_page_to_send(self) -> Bool {
 // Call this only when the link is free. The choice is then as late as it can be, and there's never
 // a queue of background pages for a demanded one to wait behind.
 pub fn Source.send(edit self, now: Tick, edit log: List<Event>) -> Transfer? {
+  proved require not @is_cancelled()
+
   // While a demanded page is waiting, what's sent is one that was demanded no earlier.
   claim every page, step in old @demands {
     if (old @statuses)[page] is :waiting {
