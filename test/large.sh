@@ -26,3 +26,4 @@ check 200000 --loss 30 --duplication 30 --jitter 50 --outage 1000 5000 --outage 
 check 16777216
 check 200000 --precopy 250000 --loss 30 --duplication 30 --jitter 50 --outage 240000 20000
 check 16777216 --precopy 150000
+check 16777216 --precopy 250000 --cancel 150000 --loss 30 --duplication 30 --jitter 50
