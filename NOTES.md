@@ -80,9 +80,9 @@
   it decides whether to switch.
 - It's carried out if there's pre-copy, and the source has neither crashed nor switched, even in an
   outage or after the destination has crashed. Otherwise it's refused.
-- After a cancel, the machine runs the rest of its trace at the source, and the move is `unfinished`.
-  Pages on their way still arrive, unless an outage or a crash loses them. Writes still make copies
-  stale, and "Pre-copy" counts those. No copy times out.
+- After a cancel, the machine runs the rest of its trace at the source, and the move is reported as
+  `unfinished`. Pages on their way still arrive, unless an outage or a crash loses them. Writes
+  still make copies stale, and "Pre-copy" counts those. No copy times out.
 - From the cancel's tick on, an outage isn't a pause and isn't logged. A pause that's under way ends
   at the cancel, unless a crash has left it open.
 - A crash after a cancel is judged as one before the switch is.

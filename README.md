@@ -5,7 +5,7 @@ destination with no pages, runs an access trace, and stalls on each missing page
 has sent it. Meanwhile the source copies the rest, beginning with the pages that recent accesses
 predict. The network can delay, lose and repeat messages, the connection can break, and either host
 can crash. With `--precopy`, the machine first runs at the source for a while, as its memory is
-copied.
+copied, and `--cancel` can call the move off in that time.
 
 ## Running it
 
@@ -44,7 +44,24 @@ copies stale, and the machine stops until the handover arrives. The report gains
     Switch       at tick 100, stopped for 5 ticks
     ...
 
-NOTES.md has the exact rules.
+## Calling it off
+
+`--cancel AT` gives up the move at that tick, even in an outage. The source sends nothing more, and
+runs the rest of the trace itself:
+
+    $ tmp/main examples/copy.trace --precopy 100 --outage 40 500 --cancel 60
+    Trace        finished at tick 81, 61 of 61 steps run
+    Move         unfinished, 35 of 1,000 pages arrived
+    Pre-copy     40 sent, 0 stale
+    Switch       never
+    Cancel       at tick 60
+    ...
+
+A cancel is refused if there's no pre-copy, if the source has crashed, or if it has already
+switched. That's so even while the handover is unanswered, since the destination may be running the
+machine by then.
+
+NOTES.md has the exact rules for both options.
 
 ## Traces
 
@@ -69,9 +86,9 @@ Each copy carries its page's version (src/versions.stet), which tells whether it
 
 ## What's proved
 
-These hold for every trace, with or without pre-copy, and any delays, losses, repeats, outages and
-crashes. They're about the simulation, from a parsed trace to its final state, and say nothing of a
-run that panics or never ends. The numbers are those of the rules in NOTES.md.
+These hold for every trace, with or without pre-copy or a cancel, and any delays, losses, repeats,
+outages and crashes. They're about the simulation, from a parsed trace to its final state, and say
+nothing of a run that panics or never ends. The numbers are those of the rules in NOTES.md.
 
 1. Every read that the machine makes, on either host, returns what it would have without the move.
    Once the machine is at the destination, every page there is current.
@@ -83,11 +100,11 @@ run that panics or never ends. The numbers are those of the rules in NOTES.md.
 4. The source keeps all of its memory until the handover is answered and every page is confirmed.
    The handover only counts as answered once the destination has the machine, and a page only
    counts as confirmed while the destination has its current copy.
-5. Unless a host crashes, a run only ends once the whole trace has run, every page has arrived and
-   the source has released its memory. No page is forgotten: until it's confirmed, it's either among
-   those that the source chooses from or has a timer running. That the run does end is only tested,
-   since it depends on some messages getting through. If the switch never comes and the source
-   survives, the whole trace runs there.
+5. Unless a host crashes or the move is cancelled, a run only ends once the whole trace has run,
+   every page has arrived and the source has released its memory. No page is forgotten: until it's
+   confirmed, it's either among those that the source chooses from or has a timer running. That the
+   run does end is only tested, since it depends on some messages getting through. If the switch
+   never comes, as after a cancel, and the source survives, the whole trace runs there.
 6. Recovery is only judged possible on a host that hasn't crashed and has every word of the
    machine's current memory. It's only judged impossible if neither host can run the machine: each
    has crashed, or is a destination that lacks the machine or a page, or is a source that has
@@ -97,6 +114,12 @@ run that panics or never ends. The numbers are those of the rules in NOTES.md.
 7. The destination only has the machine once the source has stopped it for good, and it begins with
    the step at which the source stopped. The count of steps run never goes back, or up by more than
    one in a tick. That a `compute` lasts its full time across the switch is only tested.
+8. A cancel that's due is carried out exactly if the source still has the machine and hasn't
+   crashed. From that tick on, the source's turn puts no page or handover on the link, the source
+   keeps all of its memory, and the destination never gets the machine. No move is cancelled
+   unasked. That the cancel comes at the very tick AT is only tested.
+9. Refusing a cancel adds its event to the log, and changes neither host nor the link. That the rest
+   of the run and the report are as without `--cancel` is only tested.
 
 ## What's only tested
 
@@ -107,8 +130,10 @@ run that panics or never ends. The numbers are those of the rules in NOTES.md.
   events that it counts with the copies on the link.
 - When pages, demands, hints and the handover are sent and sent again, and that nothing crosses a
   broken connection.
-- Pre-copy's sweep, the tick of the switch, and which copies are dropped or late. They're compared
-  with a plain model (src/precopy_model.tests) on generated moves with outages and crashes.
+- Pre-copy's sweep, the ticks of the switch and of a cancel, and which copies are dropped or late.
+  They're compared with a plain model (src/precopy_model.tests) on generated moves with outages and
+  crashes.
+- How a cancel ends a pause, and which crashes still happen after it.
 - Prediction. The planner's choices are compared with a plain model, and spotting runs has examples.
 - That a slow link, a long lookahead or a long pre-copy doesn't make the simulator itself slow
   (test/speed.sh).
