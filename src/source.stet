@@ -137,6 +137,7 @@ pub spec fn Source.has_heard_demand(self, page: PageNumber) -> Bool {
 }
 
 pub fn Source.receive(edit self, notice: Notice, edit log: List<Event>) {
+  claim if notice is not :took_over { identical(@phase, old @phase) }
   claim if notice is :demand(demand) { @has_heard_demand(demand.page) }
   claim every page, step in @demands {
     (old @demands).get(page) == step or notice == :demand(Demand { page, step })
