@@ -269,6 +269,10 @@ fn Simulation.can_source_send(self) -> Bool { @can_send() and not @source.is_can
 fn Simulation.is_cancel_due(self) -> Bool { @upcoming_cancel is some(at) and at <= @now }
 
 fn Simulation.apply_cancel(edit self, edit log: List<Event>) {
+  // The machine stays where it is, and as it is.
+  claim @source.is_running() == (old @source).is_running()
+  claim identical(@source.original, old @source.original)
+
   // A cancel that's refused only adds its line to the log.
   claim if (old self).is_cancel_due() and not @source.is_cancelled() {
     identical(self, Simulation { ..old self, upcoming_cancel: none })
