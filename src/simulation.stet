@@ -404,6 +404,10 @@ fn Simulation.run_source(edit self, edit log: List<Event>) {
   @deliver_notices(edit log)
   @apply_cancel(edit log)
   if @can_source_send() { @send_handover(edit log) }
+
+  // Only the next line can run a step, and only if the machine hadn't stopped before this tick.
+  prove @source.original.steps_done == old @source.original.steps_done
+  prove (old @source).is_running() or not @source.is_running()
   @source.run(@now, edit log)
   if not @can_source_send() { return }
   @source.expire(@now, edit log)
