@@ -88,38 +88,39 @@ Each copy carries its page's version (src/versions.stet), which tells whether it
 
 These hold for every trace, with or without pre-copy or a cancel, and any delays, losses, repeats,
 outages and crashes. They're about the simulation, from a parsed trace to its final state, and say
-nothing of a run that panics or never ends. The numbers are those of the rules in NOTES.md.
+nothing of a run that panics or never ends. What they say about sending is proved of the source's
+turn in each tick, which is the only place where it sends. That a crash, the switch or a cancel
+comes at the right tick is only tested. The numbers are those of the rules in NOTES.md.
 
 1. Every read that the machine makes, on either host, returns what it would have without the move.
    Once the machine is at the destination, every page there is current.
 2. A late page never overwrites one that the destination has changed.
-3. A page only counts as demanded if the machine has stalled on it. The source takes in every demand
-   that has arrived before it chooses a page, and remembers it until that page is confirmed. While
-   such a page is waiting to be sent, it sends only demanded pages, and if the machine still lacks
-   that page, it sends no other first. That the demand gets as far as the source is only tested.
-4. The source keeps all of its memory until the handover is answered and every page is confirmed.
-   The handover only counts as answered once the destination has the machine, and a page only
-   counts as confirmed while the destination has its current copy.
+3. While a demanded page is waiting to be sent, the source sends only demanded pages. If the machine
+   still lacks that page, no other goes first. A page only counts as demanded if the machine has
+   stalled on it. The source takes in every demand that has arrived before it chooses a page, and
+   remembers it until that page is confirmed. That a demand reaches the source is only tested.
+4. The source keeps all of its memory until the destination has received the machine and every
+   page's current copy, and has confirmed them. The destination may have crashed since it confirmed
+   them. The source still releases its memory then, and the machine is lost.
 5. Unless a host crashes or the move is cancelled, a run only ends once the whole trace has run,
    every page has arrived and the source has released its memory. No page is forgotten: until it's
-   confirmed, it's either among those that the source chooses from or has a timer running. That the
-   run does end is only tested, since it depends on some messages getting through. If the switch
-   never comes, as after a cancel, and the source survives, the whole trace runs there.
-6. Recovery is only judged possible on a host that hasn't crashed and has every word of the
-   machine's current memory. It's only judged impossible if neither host can run the machine: each
-   has crashed, or is a destination that lacks the machine or a page, or is a source that has
-   released its memory or whose machine has since written anything at the destination. The
-   verdict's reason and its count of pages are right. That hosts crash when they're told to, and
-   the verdict's wording, are only tested.
+   confirmed, it's either waiting to be sent, or has been sent and has a timer running. If the
+   switch never comes, as after a cancel, and the source survives, the whole trace runs there. That
+   a run does end is only tested, since it depends on some messages getting through.
+6. Recovery is only judged possible on a surviving host that has all of the machine's current
+   memory. It's only judged impossible if neither host can run the machine. A surviving destination
+   can if it has the machine and every page. A surviving source can if it still has its memory, and
+   the machine has written nothing at the destination. The verdict's reason and its count of pages
+   are right, but its wording is only tested.
 7. The destination only has the machine once the source has stopped it for good, and it begins with
-   the step at which the source stopped. The count of steps run never goes back, or up by more than
-   one in a tick. That a `compute` lasts its full time across the switch is only tested.
-8. A cancel that's due is carried out exactly if the source still has the machine and hasn't
-   crashed. From that tick on, the source's turn puts no page or handover on the link, the source
-   keeps all of its memory, and the destination never gets the machine. No move is cancelled
-   unasked. That the cancel comes at the very tick AT is only tested.
-9. Refusing a cancel adds its event to the log, and changes neither host nor the link. That the rest
-   of the run and the report are as without `--cancel` is only tested.
+   the step at which the source stopped. The count of steps run only goes up, one at a time. That a
+   `compute` lasts its full time across the switch is only tested.
+8. A cancel is carried out if there's pre-copy and the source has neither crashed nor switched.
+   Otherwise it's refused, even if the handover never arrived. After a cancel, the source sends no
+   page or handover and keeps all of its memory, and the destination never gets the machine. No move
+   is cancelled unasked.
+9. Refusing a cancel during a run adds a line to the log, and changes neither host nor the link.
+   That the rest of the run and the report are as without `--cancel` is only tested.
 
 ## What's only tested
 
