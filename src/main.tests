@@ -170,6 +170,41 @@ test "the verdict changes at the tick that decides it" with scenarios {
   })
 }
 
+test "the source keeps its memory if the destination confirms it and then crashes" with scenarios {
+  input = "pages 1\ncompute 100\nread 0 0\n"
+  with_tool(() => {
+    expect run_command("--crash-destination 6", input: input) == printed("""
+      Trace        unfinished, 1 of 2 steps run
+      Move         unfinished, 1 of 1 page arrived
+      Stalls       0
+      Pages sent   1 (0 demanded, 0 predicted, 1 background)
+      Late copies  0 ignored
+      Pauses       0
+      Crashes      destination at tick 6
+      Recovery     possible: the source has every page, and none has changed
+      """)
+  })
+}
+
+test "the source keeps its memory if the handover's answer is due at the crash" with scenarios {
+  options = "--precopy 10 --latency 2 --lookahead 0 --crash-destination 8"
+  input = "pages 1\ncompute 4\nwrite 0 0 7\ncompute 20\nread 0 0\n"
+  with_tool(() => {
+    expect run_command(options, input: input) == printed("""
+      Trace        unfinished, 3 of 4 steps run
+      Move         unfinished, 1 of 1 page arrived
+      Pre-copy     1 sent, 0 stale
+      Switch       at tick 4, stopped for 2 ticks
+      Stalls       0
+      Pages sent   1 (0 demanded, 0 predicted, 1 background)
+      Late copies  0 ignored
+      Pauses       0
+      Crashes      destination at tick 8
+      Recovery     impossible: 1 page had changed at the destination
+      """)
+  })
+}
+
 test "the reads don't depend on the link" with scenarios {
   link = each("", "--loss 60 --duplication 60 --jitter 30 --page-interval 3", "--outage 12 40")
   with_tool(() => {
