@@ -183,7 +183,7 @@ fn Model.run_source(edit self) {
     if message is :demand(page) { @demands.push(page) }
   }
 
-  if @is_answered and @is_all_confirmed() and not @has_released {
+  if @is_answered and @is_all_confirmed() and @is_up(:destination) and not @has_released {
     @has_released = true
     @log(:released)
   }

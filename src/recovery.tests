@@ -41,6 +41,10 @@ fn check_crashes(outcome: Outcome, page_count: Size, settings: Settings) {
     expect outcome.ticks_of(:crashed(crash.host)) == expected_crash(outcome, crash.at)
   }
 
+  for crashed in outcome.ticks_of(:crashed(:destination)) {
+    expect outcome.ticks_of(:released).all(released => released < crashed)
+  }
+
   expect judge(outcome.end) == expected_verdict(outcome, page_count, settings.precopy)
 }
 

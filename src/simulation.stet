@@ -96,6 +96,18 @@ pub type Simulation {
 
   claim every page, step in @source.demands { @destination.machine.has_stalled_on(page, step) }
 
+  // From the tick of the destination's crash on, the source keeps whatever memory it has.
+  claim every method {
+    if @crashed.has(:destination) {
+      @source.original.pages.size == old @source.original.pages.size
+        and @source.has_released() == (old @source).has_released()
+    }
+  }
+
+  claim every method {
+    if (old @crashed).has(:destination) { @crashed.has(:destination) }
+  }
+
 // Moves a machine whose memory is `image` while it runs the steps, and returns the final state.
 pub fn run(
   image: [Page],
