@@ -13,7 +13,7 @@
 2. A late page never overwrites one that the destination has changed.
 3. A page that the machine has demanded goes ahead of predicted ones.
 4. The source keeps everything until the destination has the machine and every page's current copy,
-   and has confirmed them.
+   and has confirmed them. It never releases its memory once the destination has crashed.
 5. A broken connection only pauses the move. Unless a host crashes, the trace finishes, and so does
    a move that isn't cancelled.
 6. The report never calls a machine recoverable when some of its memory is gone or stale.
@@ -28,10 +28,10 @@
   that was already there. And one missing page loses the machine, even if the trace never uses it.
 - The source never restarts a stopped machine by itself. The report only says whether that's safe.
 - The move finishes when the source has every confirmation and the answer to any handover, and
-  releases its memory. If the destination has crashed by then, or crashes later in the trace, the
-  machine is lost.
-- A crashed host never comes back. What it had sent still arrives, and nothing more is sent. After
-  the source crashes, the machine runs on until it needs a page that never came.
+  releases its memory. If the destination crashes in a later tick of the trace, the machine is lost.
+- A crashed host never comes back, and nothing more is sent. What a crashed source had sent still
+  arrives, and the machine runs on until it needs a page that never came. What the destination had
+  sent counts for nothing from the tick of its crash on, so an unfinished move stays unfinished.
 - A crash doesn't happen if, before its tick, the trace has finished and the move has finished or
   been cancelled.
 - An outage loses every message in flight, and both hosts learn of it at once. The machine keeps

@@ -100,8 +100,8 @@ comes at the right tick is only tested. The numbers are those of the rules in NO
    stalled on it. The source takes in every demand that has arrived before it chooses a page, and
    remembers it until that page is confirmed. That a demand reaches the source is only tested.
 4. The source keeps all of its memory until the destination has received the machine and every
-   page's current copy, and has confirmed them. The destination may have crashed since it confirmed
-   them. The source still releases its memory then, and the machine is lost.
+   page's current copy, and has confirmed them. It releases nothing in the tick of the destination's
+   crash, or in any later one.
 5. Unless a host crashes or the move is cancelled, a run only ends once the whole trace has run,
    every page has arrived and the source has released its memory. No page is forgotten: until it's
    confirmed, it's either waiting to be sent, or has been sent and has a timer running. If the

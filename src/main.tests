@@ -155,12 +155,14 @@ test "the verdict changes at the tick that decides it" with scenarios {
     ("--crash-destination 0", "possible: the source has every page, and none has changed"),
     ("--crash-destination 6", "possible: the source has every page, and none has changed"),
     // The last confirmation is on its way by now, unless an outage loses it.
-    ("--crash-destination 7", "impossible: the source has released its memory"),
+    ("--crash-destination 7", "possible: the source has every page, and none has changed"),
     (
       "--crash-destination 8 --outage 10 1",
       "possible: the source has every page, and none has changed",
     ),
     ("--crash-destination 9 --outage 10 1", "impossible: 1 page had changed at the destination"),
+    ("--crash-destination 11", "impossible: 1 page had changed at the destination"),
+    ("--crash-destination 12", "impossible: the source has released its memory"),
     ("--crash-destination 0 --crash-source 5000", "impossible: both hosts crashed"),
     ("--crash-destination 5000", "not needed"),
   ]

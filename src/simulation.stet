@@ -13,7 +13,8 @@ import ./source { Source }
 import ./traces { Step, Ticks }
 import ./unmoved
 
-// A host that crashes loses its memory and never comes back. What it has sent may still arrive.
+// A host that crashes loses its memory and never comes back. What the source has sent may still
+// arrive.
 pub data Crash { host: Host, at: Tick }
 
 pub data Settings {
@@ -104,9 +105,12 @@ pub type Simulation {
     }
   }
 
+  // A crashed destination never comes back, and the source hears no more from it.
   claim every method {
     if (old @crashed).has(:destination) { @crashed.has(:destination) }
   }
+
+  claim if @crashed.has(:destination) { @notices.packets.items().is_empty() }
 
 // Moves a machine whose memory is `image` while it runs the steps, and returns the final state.
 pub fn run(
@@ -311,12 +315,13 @@ fn Simulation.apply_crashes(edit self, edit log: List<Event>) {
   while @upcoming_crashes.first() is some(crash) and crash.at <= @now {
     @crashed.push(crash.host)
     log.push(:crashed(crash.host))
-    match crash.host {
-      :source => @notices.lose_all()
-      :destination => {
-        @transfers.lose_all()
-        @handovers.lose_all()
-      }
+
+    // A crashed source can't hear a notice. One from a crashed destination is no longer true, and
+    // could make the source release the only copy.
+    @notices.lose_all()
+    if crash.host is :destination {
+      @transfers.lose_all()
+      @handovers.lose_all()
     }
 
     @upcoming_crashes.pop_front()
