@@ -282,6 +282,21 @@ test "each mistake has its exit code" with scenarios {
   })
 }
 
+fn refused_repeat(name: Str) -> CommandResult {
+  CommandResult { exit_code: 2, stderr: "postcopy: {name} can only be given once (see --help)\n" }
+}
+
+test "a second crash of one host, or a second cancel, is a wrong option" with scenarios {
+  (options, name) = each(
+    ("--crash-source 0 --crash-source 50", "--crash-source"),
+    ("--crash-destination=0 --log --crash-destination 50", "--crash-destination"),
+    ("--precopy 5 --cancel 3 --cancel 3", "--cancel"),
+  )
+  with_tool(() => {
+    expect run_command(options, input: "pages 1\nread 0 0\n") == refused_repeat(name)
+  })
+}
+
 test "a reader that goes away ends the tool with 141" with scenarios {
   with_tool(() => {
     process = start_command("small")
