@@ -1,7 +1,7 @@
 // These tests run the real main on a simulated machine.
 import server/scenarios { CommandResult, run_command, start_command }
 import ./report_model { expected_report }
-import ./test_moves { Crashes, SmallMove, outcome_of, small_machine }
+import ./test_moves { Crashes, Few, SmallMove, outcome_of, small_machine }
 
 const small_trace = "pages 100\nread 99 1\nwrite 50 0 -7\nread 50 0\nread 50 1\n"
 
@@ -294,6 +294,52 @@ test "a second crash of one host, or a second cancel, is a wrong option" with sc
   )
   with_tool(() => {
     expect run_command(options, input: "pages 1\nread 0 0\n") == refused_repeat(name)
+  })
+}
+
+table NumberOption  | flag: Str             | can_repeat: Bool {
+  crash_source      | "--crash-source"      | false
+  crash_destination | "--crash-destination" | false
+  cancel            | "--cancel"            | false
+  latency           | "--latency"           | true
+  page_interval     | "--page-interval"     | true
+  lookahead         | "--lookahead"         | true
+  precopy           | "--precopy"           | true
+  jitter            | "--jitter"            | true
+  loss              | "--loss"              | true
+  duplication       | "--duplication"       | true
+  seed              | "--seed"              | true
+}
+
+data OptionUse { option: NumberOption, value: Few, is_joined: Bool }
+
+fn run_with(given: [OptionUse]) -> CommandResult {
+  words = given.map(one => " {one.option.flag}{if one.is_joined { "=" } else { " " }}{one.value}")
+  run_command("small --log" + words.join(""))
+}
+
+test "a repeat is refused for a crash or a cancel, and replaces any other number" (
+  drawn: List<OptionUse>,
+  value: Few,
+  is_joined: Bool,
+) with scenarios {
+  var given = List<OptionUse>()
+  for one in drawn {
+    if not given.any(other => other.option == one.option) { given.push(one) }
+  }
+
+  with_tool(() => {
+    expect run_with(given).exit_code == 0
+    for OptionUse { option, .. } in given {
+      again = OptionUse { option, value, is_joined }
+      expected = if option.can_repeat {
+        run_with(given.filter(other => other.option != option) + [again])
+      } else {
+        refused_repeat(option.flag)
+      }
+
+      expect run_with(given + [again]) == expected
+    }
   })
 }
 
