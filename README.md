@@ -27,6 +27,9 @@ copied, and `--cancel` can call the move off in that time.
     tmp/main examples/copy.trace --log               # each event, with its tick
     tmp/main examples/copy.trace --reads --loss 40   # the value of each read, on a bad link
 
+Each of `--crash-source`, `--crash-destination` and `--cancel` can only be given once. Every
+`--outage` counts, and of any other option that's repeated, only the last does.
+
 It exits with 0 after any simulation, even one that loses the machine, with 1 for a mistake in the
 trace, with 2 for a wrong option or a file that it can't read, and with 101 if it can't write its
 output.

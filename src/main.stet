@@ -45,6 +45,25 @@ Options is cli.Cli {
   crash_destination as "--crash-destination AT"
 }
 
+// A repeat of any other option that takes one number replaces it.
+const once_only_options: List<Text> = ["--crash-source", "--crash-destination", "--cancel"]
+
+// cli can only reject the repeats of all options or of none, so this counts the names itself. Once
+// cli has accepted the line, only what follows `--` can look like an option and not be one.
+fn read_options() -> Options {
+  options = cli.read<Options>("postcopy")
+  var seen = Set<Text>()
+  for argument in Env.args() {
+    if argument == "--" { break }
+    name = argument.cut('=').0
+    if once_only_options.has(name) and not seen.add(name) {
+      fail cli.invalid("postcopy", "{system.unquoted_line(name)} can only be given once")
+    }
+  }
+
+  options
+}
+
 fn Options.settings(self) -> Settings {
   var crashes = List<Crash>()
   if @crash_source is some(at) { crashes.push(Crash { host: :source, at }) }
@@ -90,7 +109,7 @@ fn print_reads(end: Simulation, step_count: Size) {
 }
 
 fn main() -> u8 {
-  options = cli.read<Options>("postcopy") catch e { return cli.report(e) }
+  options = read_options() catch e { return cli.report(e) }
   input = io.reader_or_stdin(options.file?.path()).read_all() catch e {
     return io.report(2, "postcopy: {e}")
   }

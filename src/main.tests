@@ -297,6 +297,13 @@ test "a second crash of one host, or a second cancel, is a wrong option" with sc
   })
 }
 
+test "a trace that's named like an option isn't a repeat of it" with scenarios {
+  with_tool(() => {
+    scenarios.write_file("--cancel", small_trace)
+    expect run_command("--reads --cancel 3 -- --cancel") == printed("9901\n-7\n5001")
+  })
+}
+
 table NumberOption  | flag: Str             | can_repeat: Bool {
   crash_source      | "--crash-source"      | false
   crash_destination | "--crash-destination" | false
