@@ -282,6 +282,15 @@ test "each mistake has its exit code" with scenarios {
   })
 }
 
+test "a CR alone ends a line and its comment, and CR LF is one line end" with scenarios {
+  with_tool(() => {
+    input = "pages 2 # c\rread 1 0\r\nwrite 1 0 5 # set\rwrite 1 0 6\nread 1 0\r"
+    expect run_command("--reads", input: input) == printed("100\n6")
+    expect run_command("", input: "pages 2 # c\rread 1 0\r\n\rread 2 0\n")
+      == CommandResult { exit_code: 1, stderr: "postcopy: line 4: the machine has no such page\n" }
+  })
+}
+
 fn refused_repeat(name: Str) -> CommandResult {
   CommandResult { exit_code: 2, stderr: "postcopy: {name} can only be given once (see --help)\n" }
 }
