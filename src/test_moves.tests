@@ -58,6 +58,14 @@ pub type Few = Int where 1 <= it <= 20
 pub type Chance = Int where 0 <= it <= 80
 pub type SmallStep = read(SmallPage, WordNumber) | write(SmallPage, WordNumber, Int) | compute(Few)
 
+pub fn SmallStep.step(self) -> Step {
+  match self {
+    :read(page, word) => :read(Address { page, word })
+    :write(page, word, value) => :write(Address { page, word }, value)
+    :compute(ticks) => :compute(ticks)
+  }
+}
+
 pub data SmallMove {
   small_steps: List<SmallStep>,
   latency: Few,
@@ -72,15 +80,7 @@ pub data SmallMove {
 
 // The steps end by reading every word, so that no damage goes unseen.
 pub fn SmallMove.steps(self) -> List<Step> {
-  var steps = List<Step>()
-  for step in @small_steps {
-    steps.push(match step {
-      :read(page, word) => :read(Address { page, word })
-      :write(page, word, value) => :write(Address { page, word }, value)
-      :compute(ticks) => :compute(ticks)
-    })
-  }
-
+  var steps = @small_steps.map(small => small.step())
   for page in 0..small_machine {
     for word in 0..memory.words_per_page { steps.push(:read(Address { page, word })) }
   }

@@ -1,3 +1,5 @@
+import ./test_moves { SmallStep, small_machine }
+
 test "comments, blank lines and CR LF are ignored" {
   parsed =
     parse("# a machine\r\npages 4\r\n\r\n  read 3 7  # the last word\nwrite 0 1 -5\ncompute 9")
@@ -35,6 +37,41 @@ test "each number of a step is checked" {
   expect refusal("pages 2\nread 1 " + each("8", "-1", "x")) == (2, :bad_word)
   expect refusal("pages 2\nwrite 1 1 9223372036854775808") == (2, :bad_value)
   expect refusal("pages 2\ncompute " + each("0", "1000000001", "x")) == (2, :bad_ticks)
+}
+
+table LineEnd | spelling: Str {
+  lf          | "\n"
+  cr_lf       | "\r\n"
+  cr          | "\r"
+}
+
+data Layout { has_comment: Bool, end: LineEnd }
+
+fn add_line(edit input: Text, words: Str, layout: Layout) {
+  line = "{words}{if layout.has_comment { "# compute 1" } else { "" }}{layout.end.spelling}"
+
+  // An LF straight after a CR would be part of that line's end, and not a blank line.
+  if input.ends_with("\r") and line == "\n" { input.add(" ") }
+  input.add(line)
+}
+
+test "with any mix of line ends, every step is read, and a mistake has its line's number" (
+  first: Layout,
+  lines: List<(SmallStep?, Layout)>,
+  last: Layout,
+) {
+  var input = "", steps = List<Step>()
+  add_line(edit input, "pages {small_machine}", first)
+  for (drawn, layout) in lines {
+    step = drawn.map(small => small.step())
+    add_line(edit input, step?.line() else "", layout)
+    if step is some(added) { steps.push(added) }
+  }
+
+  expect parse(input) == Trace { page_count: small_machine, steps }
+  expect parse(input.trim_end()) == parse(input)
+  add_line(edit input, "jump", last)
+  expect refusal(input) == (lines.size + 2, :unknown_step)
 }
 
 test "a damaged trace is refused, or stays inside its machine" (position: u16, byte: u8) {
