@@ -20,6 +20,8 @@
 7. The machine never runs on both hosts at once, and no step is skipped or run twice.
 8. After a cancel, the source sends nothing and keeps all of its memory.
 9. A refused cancel changes nothing but its own row and its line in the log.
+10. A trace gives the same answers and the same errors, whether its lines end in LF, CR LF or a CR
+    alone, in any mix.
 
 ## Other rules
 - Without pre-copy, the machine is already at the destination at tick 0, and there's no handover.
@@ -47,7 +49,7 @@
   destination.
 - The destination can't tell that a hint was lost, so it only repeats one after an outage.
 - A stall or a pause that a crash leaves open is reported as one that never ended, with no length.
-- A trace's lines end in LF or CR LF, and a byte-order mark at its start is ignored.
+- A comment in a trace ends with its line, and a byte-order mark at the trace's start is ignored.
 
 ### With `--precopy TICKS` above 0
 - Before the switch, the machine runs at the source and never stalls, even in an outage. In each

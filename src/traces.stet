@@ -48,10 +48,10 @@ const byte_order_mark = "\u{feff}"
 pub fn parse(input: [u8]) -> Trace {
   var parsed: Trace? = none, line_number = 0
   text = input.strip_prefix(byte_order_mark) else input
-  for line in text.split('\n') {
+  for_each_line(text, line => {
     line_number += 1
     words = line.cut('#').0.words().list()
-    if words.is_empty() { continue }
+    if words.is_empty() { return }
     {
       if edit parsed is some(so_far) {
         so_far.steps.push(parse_step(words, so_far.page_count))
@@ -61,9 +61,16 @@ pub fn parse(input: [u8]) -> Trace {
     } catch problem {
       fail InvalidLine { line_number, problem }
     }
-  }
+  })
 
   parsed else fail InvalidLine { line_number: 1, problem: :no_page_count }
+}
+
+// A line ends at LF, at CR LF or at a CR alone.
+fn for_each_line<E>(text: [u8], handle: fn([u8]) fails E) {
+  for before_lf in text.split('\n') {
+    for line in (before_lf.strip_suffix("\r") else before_lf).split('\r') { handle(line) }
+  }
 }
 
 fn parse_page_count(words: [[u8]]) -> PageCount {
