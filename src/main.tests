@@ -260,6 +260,27 @@ test "the log shows each fault" with scenarios {
   })
 }
 
+test "the log shows an outage that loses a page after a crash" with scenarios {
+  options = "--crash-source 1 --outage 2 1 --outage 4 1 --log"
+  with_tool(() => {
+    expect run_command(options, input: "pages 1\nread 0 0\n") == printed("""
+      0: machine stalls on page 0
+      0: destination demands page 0
+      0: source sends page 0 (background)
+      1: source crashes
+      2: connection breaks, and loses what was on its way
+      Trace        unfinished, 0 of 1 step run
+      Move         unfinished, 0 of 1 page arrived
+      Stalls       1 that never ended
+      Pages sent   1 (0 demanded, 0 predicted, 1 background)
+      Late copies  0 ignored
+      Pauses       0
+      Crashes      source at tick 1
+      Recovery     impossible: 1 page never arrived
+      """)
+  })
+}
+
 test "a seed repeats its run" with scenarios {
   with_tool(() => {
     first = run_command("small --log --loss 30 --seed 7")
