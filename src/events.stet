@@ -34,6 +34,7 @@ pub type Event =
   // Faults
   | paused
   | resumed
+  | lost_on_the_way  // an outage that isn't a pause loses a page or a handover
   | crashed(Host)
 
 pub fn Event.description(self) -> Text {
@@ -56,6 +57,7 @@ pub fn Event.description(self) -> Text {
     :cancel_refused => "cancel is refused"
     :paused => "connection breaks, and the move pauses"
     :resumed => "connection is back, and the move resumes"
+    :lost_on_the_way => "connection breaks, and loses what was on its way"
     :crashed(host) => "{host.name} crashes"
   }
 }

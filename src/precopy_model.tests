@@ -212,12 +212,20 @@ fn Model.run_source(edit self) {
   }
 }
 
+fn Model.lose_messages(edit self) {
+  is_called_off = @is_cancelled or (@settings.cancel_at == Tick(@now) and @host == :source)
+  is_pause = @is_up(:source) and @is_up(:destination) and not is_called_off and not @has_released
+  is_any_lost = @link.any(((tick, message)) => tick >= @now and message is :page(_) | :handover)
+  if is_any_lost and @is_up(:destination) and not is_pause { @log(:lost_on_the_way) }
+  @link.clear()
+}
+
 fn expected_history(steps: [Step], settings: Settings) -> List<(Tick, Event)> {
   var model = Model { steps, settings }
   for now in 0..last_tick {
     model.now = now
     if model.is_broken() {
-      model.link.clear()
+      model.lose_messages()
       for edit sent in model.copies { sent.is_in_flight = false }
       model.is_handover_due = model.host != :source and not model.is_answered
     }

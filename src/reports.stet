@@ -106,7 +106,8 @@ pub fn Tally.record(edit self, now: Tick, event: Event) {
       | :timed_out(_)
       | :switched
       | :handover_sent
-      | :cancel_refused => {}
+      | :cancel_refused
+      | :lost_on_the_way => {}
   }
 }
 

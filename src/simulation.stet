@@ -329,6 +329,12 @@ fn Simulation.apply_crashes(edit self, edit log: List<Event>) {
 }
 
 fn Simulation.update_connection(edit self, edit log: List<Event>) {
+  // No outage loses a page or a handover without a line in the log.
+  claim (@transfers.packets.items().size == (old @transfers).packets.items().size
+      and @handovers.packets.items().size == (old @handovers).packets.items().size)
+    or log == old log + [:paused]
+    or log == old log + [:lost_on_the_way]
+
   was_connected = @is_connected
   @is_connected = @schedule.advance_to(@now)
   if @is_connected == was_connected { return }

@@ -1,7 +1,9 @@
 import ./memory { Address }
 import ./recovery
 import ./reports
-import ./test_moves { Crashes, Outcome, SmallMove, outcome_of, reads_without_a_move, small_machine }
+import ./test_moves {
+  Crashes, Few, Outcome, SmallMove, outcome_of, reads_without_a_move, small_machine,
+}
 
 const good_link = Settings { conditions: Conditions { latency: 5 } }
 
@@ -277,6 +279,61 @@ test "the events tell of each copy that's sent or arrives" (move: SmallMove, cra
   }
 }
 
+// Runs a move with one outage, and checks its lines in the log against what was on the link.
+fn check_outage(move: SmallMove, settings: Settings, outage: Outage) {
+  var simulation = Simulation(memory.initial(small_machine), move.steps(), Settings {
+    ..settings,
+    outages: [outage],
+  })
+
+  loop {
+    on_the_way = simulation.transfers.packets.size + simulation.handovers.packets.size
+    var log = List<Event>()
+    simulation.run_tick(edit log)
+    is_due = simulation.now == outage.start
+      and on_the_way > 0
+      and not simulation.crashed.has(:destination)
+      and not log.has(:paused)
+    expect log.count(event => event is :lost_on_the_way) == if is_due { 1 } else { 0 }
+    if is_due {
+      expect log.first_where(event => event is not :crashed(_)) == :lost_on_the_way
+    }
+
+    simulation.now = simulation.next_tick() else break
+  }
+}
+
+test "however a move ends, an outage is logged exactly if it loses a page or a handover" (
+  move: SmallMove,
+  precopy: u8,
+  at: u8,
+  delay: Few,
+  length: Few,
+) {
+  link = move.settings(each(0, precopy))
+  settings = each(link, crashing(:source, at, link), crashing(:destination, at, link), Settings {
+    ..link,
+    cancel_at: at,
+  })
+
+  unbroken = outcome_of(small_machine, move.steps(), Settings { ..settings, outages: [] })
+  for (tick, event) in unbroken.history {
+    if event is not :crashed(_) | :cancelled | :released { continue }
+    for start in [Int(tick), Int(tick) + delay] {
+      check_outage(move, settings, Outage { start, length })
+    }
+  }
+}
+
+// With this seed, the page's second copy is still on its way when the source releases its memory.
+test "an outage after the release is logged if it loses a repeated copy" {
+  conditions = Conditions { latency: 1, jitter: 30, duplication: 99 }
+  settings = Settings { conditions, seed: 6, outages: [Outage { start: 20, length: 1 }] }
+  outcome = play("pages 1\ncompute 100", settings)
+  expect outcome.ticks_of(:released) is [released] and released < 20
+  expect outcome.ticks_of(:lost_on_the_way) == [20] and outcome.ticks_of(:paused) == []
+}
+
 // Begins at a late tick, which a real run only reaches after billions of copies.
 fn outcome_from(start: Tick, page_count: Size, steps: [Step], settings: Settings) -> Outcome {
   var moving = Simulation(memory.initial(page_count), steps, settings)
@@ -400,6 +457,7 @@ test "a cancel keeps the machine at the source, or else changes nothing" (
         | :trace_finished
         | :installed(_)
         | :late_copy_ignored(_)
+        | :lost_on_the_way
         | :crashed(_)
     }
   }
