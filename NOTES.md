@@ -38,6 +38,9 @@
   been cancelled.
 - An outage loses every message in flight, and both hosts learn of it at once. The machine keeps
   running on the pages that it has. Outages that overlap or touch make one pause.
+- An outage that begins after a crash, a cancel or the release isn't a pause, and isn't in the
+  report. Its start alone is logged, and only if it loses a page or a handover, even a repeated one,
+  that's on its way to a destination that's still up. No run lasts longer for that line.
 - A page that's demanded while it's in flight isn't sent again until that copy times out. Of several
   demanded pages, the one that the machine stalled on last goes first, whichever demand arrived
   last. Jitter can still reorder pages on the way.
@@ -85,8 +88,8 @@
 - After a cancel, the machine runs the rest of its trace at the source, and the move is reported as
   `unfinished`. Pages on their way still arrive, unless an outage or a crash loses them. Writes
   still make copies stale, and "Pre-copy" counts those. No copy times out.
-- From the cancel's tick on, an outage isn't a pause and isn't logged. A pause that's under way ends
-  at the cancel, unless a crash has left it open.
+- From the cancel's tick on, an outage isn't a pause. A pause that's under way ends at the cancel,
+  unless a crash has left it open.
 - A crash after a cancel is judged as one before the switch is.
 - The report always has a "Cancel" row. The log shows the cancel or its refusal, unless both the
   trace and the move finished before AT. So a run that a crash has stopped still lasts until AT.

@@ -340,6 +340,8 @@ fn Simulation.update_connection(edit self, edit log: List<Event>) {
   if @is_connected == was_connected { return }
   if @is_moving() {
     log.push(if @is_connected { :resumed } else { :paused })
+  } else if not @is_connected and @is_anything_on_its_way_to_destination() {
+    log.push(:lost_on_the_way)
   }
 
   if @is_connected { return }
@@ -348,6 +350,11 @@ fn Simulation.update_connection(edit self, edit log: List<Event>) {
   @notices.lose_all()
   @source.lose_connection()
   @destination.lose_connection()
+}
+
+// Nothing is on its way to a destination that has crashed.
+fn Simulation.is_anything_on_its_way_to_destination(self) -> Bool {
+  @transfers.next_arrival() is not none or @handovers.next_arrival() is not none
 }
 
 fn Simulation.run_destination(edit self, edit log: List<Event>) {
