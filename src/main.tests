@@ -223,6 +223,16 @@ test "a list of reads says when a crash cut it short" with scenarios {
   })
 }
 
+test "a list of reads says when a crash cut the last step short" with scenarios {
+  input = "pages 1\nread 0 0\ncompute 100\n"
+  with_tool(() => {
+    expect run_command("--crash-destination 20 --reads", input: input) == CommandResult {
+      stdout: "0\n",
+      stderr: "postcopy: a crash stopped the trace before its end\n",
+    }
+  })
+}
+
 test "the log shows each event" with scenarios {
   with_tool(() => {
     expect run_command("--log --reads --latency 1", input: "pages 3\nread 2 4") == printed("""
