@@ -1,7 +1,8 @@
 // These tests run the real main on a simulated machine.
 import server/scenarios { CommandResult, run_command, start_command }
+import ./events { Host }
 import ./report_model { expected_report }
-import ./test_moves { Crashes, Few, SmallMove, outcome_of, small_machine }
+import ./test_moves { Crashes, Few, SmallMove, SmallStep, outcome_of, small_machine }
 
 const small_trace = "pages 100\nread 99 1\nwrite 50 0 -7\nread 50 0\nread 50 1\n"
 
@@ -229,6 +230,29 @@ test "a list of reads says when a crash cut the last step short" with scenarios 
     expect run_command("--crash-destination 20 --reads", input: input) == CommandResult {
       stdout: "0\n",
       stderr: "postcopy: a crash stopped the trace before its end\n",
+    }
+  })
+}
+
+// Works the warning out from the report's first row.
+fn expected_warning(report: Str) -> Text {
+  ["Trace", "unfinished,", run, "of", all, ..] = report.words().list() else return ""
+  next = (run.to_int() else panic("no count of steps in {report}")) + 1
+  "postcopy: a crash stopped the trace before {if run == all { "its end" } else { "step {next}" }}\n"
+}
+
+test "--reads warns exactly if the report calls the trace unfinished" (
+  steps: [SmallStep?; 3],
+  precopy: Few?,
+  host: Host,
+) with scenarios {
+  input = "pages {small_machine}\n" + steps.filter_map(small => small?.step().line()).join("\n")
+  with_tool(() => {
+    for at in 0..30 {
+      options = "--latency 1 --precopy {precopy else 0} --crash-{host.name} {at}"
+      listed = run_command("{options} --reads", input: input)
+      expect listed.stderr == expected_warning(run_command(options, input: input).stdout)
+      expect listed.exit_code == 0
     }
   })
 }
