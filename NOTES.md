@@ -52,6 +52,8 @@
   destination.
 - The destination can't tell that a hint was lost, so it only repeats one after an outage.
 - A stall or a pause that a crash leaves open is reported as one that never ended, with no length.
+- A step counts as run once it has begun. `--reads` warns on standard error exactly if the report
+  would call the trace unfinished, and names the first step that hadn't begun, if there is one.
 - A comment in a trace ends with its line, and a byte-order mark at the trace's start is ignored.
 
 ### With `--precopy TICKS` above 0

@@ -95,16 +95,18 @@ fn print_move(options: Options, given: Trace) {
   })
 
   if options.reads {
-    print_reads(end, given.steps.size)
+    for value in end.reads() { Console.print("{value}") }
+    if not tally.has_trace_finished() { warn_of_crash(end.steps_done(), given.steps.size) }
   } else {
     Console.print(tally.report(end).trim_end())
   }
 }
 
-fn print_reads(end: Simulation, step_count: Size) {
-  for value in end.reads() { Console.print("{value}") }
-  if end.steps_done() < step_count {
-    Log.line("postcopy: a crash stopped the trace before step {end.steps_done() + 1}")
+fn warn_of_crash(steps_begun: Size, step_count: Size) {
+  if steps_begun < step_count {
+    Log.line("postcopy: a crash stopped the trace before step {steps_begun + 1}")
+  } else {
+    Log.line("postcopy: a crash stopped the trace before its end")
   }
 }
 

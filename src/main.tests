@@ -280,7 +280,9 @@ test "the log shows each event" with scenarios {
 test "the log shows each fault" with scenarios {
   faults = "--latency 1 --outage 2 2 --crash-destination 6 --crash-source 6"
   with_tool(() => {
-    expect run_command("--log --reads {faults}", input: "pages 1\ncompute 9") == printed("""
+    outcome = run_command("--log --reads {faults}", input: "pages 1\ncompute 9")
+    expect outcome.stderr == "postcopy: a crash stopped the trace before its end\n"
+    expect CommandResult { ..outcome, stderr: "" } == printed("""
       0: machine runs compute 9
       0: source sends page 0 (background)
       1: destination installs page 0

@@ -111,6 +111,8 @@ pub fn Tally.record(edit self, now: Tick, event: Event) {
   }
 }
 
+pub fn Tally.has_trace_finished(self) -> Bool { @trace_finished_at is not none }
+
 pub fn Tally.report(self, end: Simulation) -> Text {
   machine = end.destination.machine
   page_count = machine.pages.slots.size
