@@ -1,13 +1,5 @@
 # Notes
 
-## Open questions about the spec
-- **Should a cancel work between the switch and the handover's answer?** The ticket on `--cancel`
-  only lists it as refused once the source has had the answer. But until then, the source can't tell
-  a lost handover from a late one or a lost answer, so the destination may be running the machine.
-  Carrying on at the source would break rule 7. So a cancel is refused from the switch on, even if
-  the handover was in fact lost. To allow it, the destination would have to agree first, and then it
-  couldn't take effect at once or in an outage.
-
 ## Rules that must always hold
 1. Every read returns what it would have without the move. The machine never uses a stale copy.
 2. A late page never overwrites one that the destination has changed.
@@ -87,6 +79,9 @@
   it decides whether to switch.
 - It's carried out if there's pre-copy, and the source has neither crashed nor switched, even in an
   outage or after the destination has crashed. Otherwise it's refused.
+- It's refused from the switch on even if the handover was lost. The source can't tell a lost
+  handover from a late one or a lost answer, so the destination may be running the machine, and
+  carrying on at the source would break rule 7.
 - After a cancel, the machine runs the rest of its trace at the source, and the move is reported as
   `unfinished`. Pages on their way still arrive, unless an outage or a crash loses them. Writes
   still make copies stale, and "Pre-copy" counts those. No copy times out.
