@@ -329,6 +329,9 @@ fn Simulation.apply_crashes(edit self, edit log: List<Event>) {
 }
 
 fn Simulation.update_connection(edit self, edit log: List<Event>) {
+  claim @is_connected == (@now >= @schedule.broken_until)
+  claim identical(@source.phase, old @source.phase)
+
   // No outage loses a page or a handover without a line in the log.
   claim (@transfers.packets.items().size == (old @transfers).packets.items().size
       and @handovers.packets.items().size == (old @handovers).packets.items().size)
@@ -388,6 +391,8 @@ fn Simulation.deliver_transfers(edit self, edit log: List<Event>) {
 }
 
 fn Simulation.send_notices(edit self, edit log: List<Event>) {
+  proved require @can_send()
+
   while @destination.send(@now, edit log) is some(notice) { @notices.send(notice, @now) }
 }
 
