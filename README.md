@@ -74,10 +74,11 @@ NOTES.md has the exact rules for both options.
     compute 20     # 20 ticks with no access
 
 A read or a write takes one tick. Each word starts as 100 × its page + its number, so that read
-returns 1203.
+returns 1203. A line ends at LF, at CR LF or at a CR alone.
 
-The largest machine takes 3.5 GB to simulate. A long trace takes more, and so do pre-copy (up to
-about 0.6 GB) and copies in flight: with `--latency 1000000000 --duplication 99`, it's over 11 GB.
+The largest machine takes 3.5 GB to simulate. A long trace takes more, and so do pre-copy (about
+1.2 GB more if every page is written) and copies in flight: with
+`--latency 1000000000 --duplication 99`, it's over 11 GB.
 
 ## The code
 
@@ -125,6 +126,9 @@ comes at the right tick is only tested. The numbers are those of the rules in NO
 9. Refusing a cancel during a run adds a line to the log, and changes neither host nor the link.
    That the rest of the run and the report are as without `--cancel` is only tested.
 
+It's also proved that when an outage loses a page or a handover, the log gets a line for that or for
+a pause.
+
 ## What's only tested
 
 - That a run ends, and that the simulator doesn't panic. Indexes and arithmetic are checked at run
@@ -138,6 +142,9 @@ comes at the right tick is only tested. The numbers are those of the rules in NO
   They're compared with a plain model (src/precopy_model.tests) on generated moves with outages and
   crashes.
 - How a cancel ends a pause, and which crashes still happen after it.
+- Which outages are pauses, and that any other goes unlogged unless it loses a page or a handover.
+- Rule 10: generated traces with any mix of line ends give the right steps and line numbers.
+- That `--reads` warns exactly if the report would call the trace unfinished.
 - Prediction. The planner's choices are compared with a plain model, and spotting runs has examples.
 - That a slow link, a long lookahead or a long pre-copy doesn't make the simulator itself slow
   (test/speed.sh).

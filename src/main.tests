@@ -155,7 +155,7 @@ test "the verdict changes at the tick that decides it" with scenarios {
     ("--crash-source 2", "possible: the destination has every page, and carries on"),
     ("--crash-destination 0", "possible: the source has every page, and none has changed"),
     ("--crash-destination 6", "possible: the source has every page, and none has changed"),
-    // The last confirmation is on its way by now, unless an outage loses it.
+    // The last confirmation is on its way by now, but counts for nothing once there's a crash.
     ("--crash-destination 7", "possible: the source has every page, and none has changed"),
     (
       "--crash-destination 8 --outage 10 1",
