@@ -8,7 +8,7 @@ import ./network { Conditions, Percent, TicksOrZero }
 import ./outages { Outage, ScheduledTick }
 import ./planner { Lookahead }
 import ./reports { Tally }
-import ./simulation { Crash, Settings, Simulation }
+import ./simulation { Crash, Settings }
 import ./traces { Ticks, Trace }
 
 // Simulates moving a running virtual machine ahead of its memory, and reports how it went.

@@ -238,7 +238,8 @@ test "a list of reads says when a crash cut the last step short" with scenarios 
 fn expected_warning(report: Str) -> Text {
   ["Trace", "unfinished,", run, "of", all, ..] = report.words().list() else return ""
   next = (run.to_int() else panic("no count of steps in {report}")) + 1
-  "postcopy: a crash stopped the trace before {if run == all { "its end" } else { "step {next}" }}\n"
+  place = if run == all { "its end" } else { "step {next}" }
+  "postcopy: a crash stopped the trace before {place}\n"
 }
 
 test "--reads warns exactly if the report calls the trace unfinished" (
