@@ -189,6 +189,10 @@ pub fn run(
         and every page in 0..image.size { simulation.has_current_copy(page) }
     }
 
+    prove if simulation.source.is_running() and simulation.source.next_step() is none {
+      simulation.steps_done() == steps.size
+    }
+
     simulation.now = simulation.next_tick() else return simulation
   }
 }
@@ -269,6 +273,9 @@ fn Simulation.run_tick(edit self, edit log: List<Event>) {
   @apply_crashes(edit log)
   @update_connection(edit log)
   if not @crashed.has(:destination) { @run_destination(edit log) }
+  prove @source.is_cancelled() == (old @source).is_cancelled()
+  prove @source.is_running() == (old @source).is_running()
+  prove @is_cancel_due() == (old self).is_cancel_due()
   if @crashed.has(:source) { @apply_cancel(edit log) } else { @run_source(edit log) }
 }
 
@@ -288,6 +295,8 @@ fn Simulation.apply_cancel(edit self, edit log: List<Event>) {
   // The machine stays where it is, and as it is.
   claim @source.is_running() == (old @source).is_running()
   claim identical(@source.original, old @source.original)
+
+  claim if @crashed.has(:source) { identical(@source, old @source) }
 
   // A cancel that's refused only adds its line to the log.
   claim if (old self).is_cancel_due() and not @source.is_cancelled() {
