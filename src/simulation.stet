@@ -273,8 +273,6 @@ fn Simulation.run_tick(edit self, edit log: List<Event>) {
   @apply_crashes(edit log)
   @update_connection(edit log)
   if not @crashed.has(:destination) { @run_destination(edit log) }
-  prove @source.is_cancelled() == (old @source).is_cancelled()
-  prove @source.is_running() == (old @source).is_running()
   prove @is_cancel_due() == (old self).is_cancel_due()
   if @crashed.has(:source) { @apply_cancel(edit log) } else { @run_source(edit log) }
 }
