@@ -1,44 +1,87 @@
 # postcopy
 
-Simulates moving a running virtual machine ahead of its memory. The machine starts at its
-destination with no pages, runs an access trace, and stalls on each missing page until the source
-has sent it. Meanwhile the source copies the rest, beginning with the pages that recent accesses
-predict. The network can delay, lose and repeat messages, the connection can break, and either host
-can crash. With `--precopy`, the machine first runs at the source for a while, as its memory is
-copied, and `--cancel` can call the move off in that time.
+This program simulates moving a running virtual machine from one host to another ahead of its
+memory. You give it a trace, which lists the machine's reads and writes. It tells you how long the
+machine had to wait, how many pages of memory were sent, and whether a crash would have lost it.
 
-## Running it
+The machine starts at its new host, the destination, with none of its pages. When it needs a missing
+page, it stalls, and the destination demands that page from the old host, the source. Meanwhile the
+source copies the other pages, beginning with those that it predicts the machine will need. It
+releases its own memory once the destination has confirmed every page.
 
-    $ stet build
-    $ tmp/main examples/copy.trace --outage 70 50
-    Trace        finished at tick 107, 61 of 61 steps run
-    Move         finished at tick 1,069, 1,000 of 1,000 pages arrived
-    Stalls       3 (26 ticks in all, longest 10)
-    Pages sent   1,010 (2 demanded, 230 predicted, 778 background)
-    Late copies  5 ignored
-    Pauses       1 (50 ticks in all, longest 50)
+## A first move
+
+A trace is a text file that gives the machine's size, and then one step on each line. This one is in
+examples/first.trace:
+
+    pages 100      # The machine has 100 pages.
+    read 12 3      # It reads word 3 of page 12.
+    write 90 0 -7  # It writes -7 to word 0 of page 90.
+    compute 20     # It runs for 20 ticks without using its memory.
+    read 90 0      # It reads back what it wrote.
+
+Build the program with `stet build`, and run it on that trace:
+
+    $ tmp/main examples/first.trace
+    Trace        finished at tick 43, 4 of 4 steps run
+    Move         finished at tick 109, 100 of 100 pages arrived
+    Stalls       2 (20 ticks in all, longest 10)
+    Pages sent   100 (2 demanded, 83 predicted, 15 background)
+    Late copies  0 ignored
+    Pauses       0
     Crashes      none
     Recovery     not needed
 
-`--help` lists the options. Some to try:
+Time is counted in ticks. By default, a message takes 5 ticks, and the source sends one page in each
+tick. So the machine waited 10 ticks for page 12, and 10 more for page 90. It finished its trace
+well before the last page had moved.
 
-    tmp/main examples/copy.trace --lookahead 0       # no prediction: 29 stalls in place of 3
-    tmp/main examples/copy.trace --crash-source 300  # 700 pages never arrive
-    tmp/main examples/copy.trace --log               # each event, with its tick
-    tmp/main examples/copy.trace --reads --loss 40   # the value of each read, on a bad link
+- **Trace** says when the machine finished its steps, and how many of them it ran.
+- **Move** says when the source released its memory, and how many pages have a current copy at the
+  destination.
+- **Stalls** counts the times that the machine waited for a page.
+- **Pages sent** counts every copy that the source sent, even one that was lost. The source sends
+  demanded pages first, then predicted ones, and then the rest in the background.
+- **Late copies** counts the copies that the destination ignored, because they were no newer than
+  its own.
+- **Pauses** counts the times that a broken connection held up the move. A stall or a pause that a
+  crash leaves open is listed as one that never ended, with no length.
+- **Crashes** says which hosts crashed, and when.
+- **Recovery** says whether a surviving host could still run the machine after a crash, and why.
+
+## Traces
+
+A machine can have up to 16,777,216 pages. A page has 8 words, and both count from 0. Each word
+holds a signed 64-bit integer, and starts as 100 × its page + its number, so the first read above
+returns 1203. A read or a write takes one tick.
+
+A line ends at LF, at CR LF or at a CR alone, and a comment runs from `#` to the end of its line. A
+byte-order mark at the start is ignored. If you name no file, the trace is read from standard input.
+
+## Options
+
+The options can make the network delay, lose and repeat messages, break the connection, or crash a
+host. `--help` lists them all. Here are some to try on a longer trace:
+
+    tmp/main examples/copy.trace --outage 70 50      # The move pauses for 50 ticks from tick 70.
+    tmp/main examples/copy.trace --lookahead 0       # With no prediction, 3 stalls become 29.
+    tmp/main examples/copy.trace --crash-source 300  # The machine is lost, as 700 pages never come.
+    tmp/main examples/copy.trace --log               # This prints each event, with its tick.
+    tmp/main examples/copy.trace --reads --loss 40   # This prints each read's value, on a bad link.
 
 Each of `--crash-source`, `--crash-destination` and `--cancel` can only be given once. Every
 `--outage` counts, and of any other option that's repeated, only the last does.
 
-It exits with 0 after any simulation, even one that loses the machine, with 1 for a mistake in the
-trace, with 2 for a wrong option or a file that it can't read, and with 101 if it can't write its
-output.
+The program exits with 0 after any simulation, even one that loses the machine. It exits with 1 for
+a mistake in the trace, with 2 for a wrong option or a file that it can't read, and with 101 if it
+can't write its output.
 
 ## Copying first
 
-`--precopy TICKS` keeps the machine at the source until that tick, or until all of its memory is
-confirmed, and then switches hosts. A head start saves stalls, but a write makes its page's earlier
-copies stale, and the machine stops until the handover arrives. The report gains two rows:
+`--precopy TICKS` keeps the machine running at the source while its memory is copied. At that tick,
+or sooner if every page is confirmed, comes the switch: the source stops the machine and sends a
+handover, and the machine runs on at the destination once that arrives. The head start saves stalls,
+but a write at the source makes the earlier copies of its page stale.
 
     $ tmp/main examples/copy.trace --precopy 100
     Trace        finished at tick 81, 61 of 61 steps run
@@ -47,10 +90,14 @@ copies stale, and the machine stops until the handover arrives. The report gains
     Switch       at tick 100, stopped for 5 ticks
     ...
 
+The report gains two rows. **Pre-copy** counts the copies that were sent before the switch, even
+lost ones, and how many of those became stale. They count in "Pages sent" too, and a stale one that
+comes after the handover is a late copy. **Switch** says when the machine stopped, and for how long.
+
 ## Calling it off
 
-`--cancel AT` gives up the move at that tick, even in an outage. The source sends nothing more, and
-runs the rest of the trace itself:
+`--cancel AT` gives up the move at that tick, even in an outage or after the destination has
+crashed. The source sends nothing more, and runs the rest of the trace itself:
 
     $ tmp/main examples/copy.trace --precopy 100 --outage 40 500 --cancel 60
     Trace        finished at tick 81, 61 of 61 steps run
@@ -60,21 +107,20 @@ runs the rest of the trace itself:
     Cancel       at tick 60
     ...
 
-A cancel is refused if there's no pre-copy, if the source has crashed, or if it has already
-switched. That's so even while the handover is unanswered, since the destination may be running the
-machine by then.
+With this option, the report always has a **Cancel** row, which says if the cancel was refused. It's
+refused if there's no pre-copy, if the source has crashed, or if it has already switched. That's so
+even if the handover was lost. The source can't tell a lost handover from a late one or a lost
+answer, so carrying on could leave the machine running on both hosts.
 
-NOTES.md has the exact rules for both options.
+NOTES.md has the finer rules for pre-copy, cancels, outages and crashes.
 
-## Traces
+## Limits
 
-    pages 100      # comes first: the machine's size, up to 16,777,216 pages
-    read 12 3      # page 12, word 3. A page has 8 words, and both count from 0
-    write 12 3 -7  # a word holds a signed 64-bit integer
-    compute 20     # 20 ticks with no access
-
-A read or a write takes one tick. Each word starts as 100 × its page + its number, so that read
-returns 1203. A line ends at LF, at CR LF or at a CR alone.
+Prediction looks for runs of evenly spaced pages, and a new run takes the shortest spacing that
+fits. So a scan of blocks of three or more neighbouring pages keeps stalling, because the spacing
+inside a block hides the one between blocks. Take a trace with `pages 200000` that reads 1,000
+blocks, which start 100 pages apart from page 10,000, with `compute 20` after each block. Blocks of
+three pages stall 2,002 times, while blocks of two stall only 4 times.
 
 The largest machine takes 3.5 GB to simulate. A long trace takes more, and so do pre-copy (about
 1.2 GB more if every page is written) and copies in flight: with
