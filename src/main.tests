@@ -330,8 +330,11 @@ test "each mistake has its exit code" with scenarios {
   with_tool(() => {
     expect run_command("", input: "pages 2\nread 2 0")
       == CommandResult { exit_code: 1, stderr: "postcopy: line 2: the machine has no such page\n" }
-    expect run_command("x")
-      == CommandResult { exit_code: 2, stderr: "postcopy: \"x\": no such file or folder\n" }
+    expect run_command("missing.trace") == CommandResult {
+      exit_code: 2,
+      stderr: "postcopy: \"missing.trace\": no such file or folder\n",
+    }
+
     for option in ["--loss 100", "--latency 0", "--page-interval 0", "--jitter -1"] {
       expect run_command("small {option}").exit_code == 2
     }
@@ -802,5 +805,142 @@ test "the log shows a cancel or its refusal, unless everything has finished" wit
     expect log_with("--precopy 9 --cancel 5") == log_with("--precopy 9")
     expect log_with("--precopy 9 --cancel 50 --crash-source 0")
       == "0: source crashes\n50: cancel is refused\n"
+  })
+}
+
+test "a downward scan is predicted, in a file that has a byte-order mark" with scenarios {
+  contents = "\u{feff}pages 20\nread 19 0\nread 15 0\nread 11 0\nread 7 0\n"
+  with_tool(() => {
+    scenarios.write_file("scan.trace", contents)
+    expect run_command("scan.trace --latency 1 --lookahead 1") == printed("""
+      Trace        finished at tick 10, 4 of 4 steps run
+      Move         finished at tick 21, 20 of 20 pages arrived
+      Stalls       3 (6 ticks in all, longest 2)
+      Pages sent   20 (3 demanded, 8 predicted, 9 background)
+      Late copies  0 ignored
+      Pauses       0
+      Crashes      none
+      Recovery     not needed
+      """)
+  })
+}
+
+test "outages that touch make one pause, and crashes are listed by their ticks" with scenarios {
+  options = "--latency 2 --outage 5 2 --outage 3 2 --crash-source 9 --crash-destination 8"
+  with_tool(() => {
+    expect run_command(options, input: "pages 4\ncompute 50\n") == printed("""
+      Trace        unfinished, 1 of 1 step run
+      Move         unfinished, 1 of 4 pages arrived
+      Stalls       0
+      Pages sent   4 (0 demanded, 0 predicted, 4 background)
+      Late copies  0 ignored
+      Pauses       1 (4 ticks in all, longest 4)
+      Crashes      destination at tick 8, source at tick 9
+      Recovery     impossible: both hosts crashed
+      """)
+  })
+}
+
+test "the machine is lost if the destination crashes after the release" with scenarios {
+  options = "--crash-destination 11"
+  with_tool(() => {
+    expect run_command(options, input: "pages 1\ncompute 100\nread 0 0\n") == printed("""
+      Trace        unfinished, 1 of 2 steps run
+      Move         finished at tick 10, 1 of 1 page arrived
+      Stalls       0
+      Pages sent   1 (0 demanded, 0 predicted, 1 background)
+      Late copies  0 ignored
+      Pauses       0
+      Crashes      destination at tick 11
+      Recovery     impossible: the source has released its memory
+      """)
+  })
+}
+
+test "the machine outlives a source that has sent every page" with scenarios {
+  options = "--crash-source 2"
+  with_tool(() => {
+    expect run_command(options, input: "pages 2\ncompute 8\nwrite 0 0 7\nread 1 0\n") == printed("""
+      Trace        finished at tick 10, 3 of 3 steps run
+      Move         unfinished, 2 of 2 pages arrived
+      Stalls       0
+      Pages sent   2 (0 demanded, 0 predicted, 2 background)
+      Late copies  0 ignored
+      Pauses       0
+      Crashes      source at tick 2
+      Recovery     possible: the destination has every page, and carries on
+      """)
+  })
+}
+
+test "an outage that begins in a cancel's tick isn't a pause" with scenarios {
+  options = "--precopy 9 --latency 2 --cancel 2 --outage 2 5 --log"
+  with_tool(() => {
+    expect run_command(options, input: "pages 3\ncompute 4\n") == printed("""
+      0: machine runs compute 4
+      0: source sends page 0 (background)
+      1: source sends page 1 (background)
+      2: connection breaks, and loses what was on its way
+      2: source cancels the move, and keeps the machine
+      4: machine finishes its trace
+      Trace        finished at tick 4, 1 of 1 step run
+      Move         unfinished, 0 of 3 pages arrived
+      Pre-copy     2 sent, 0 stale
+      Switch       never
+      Cancel       at tick 2
+      Stalls       0
+      Pages sent   2 (0 demanded, 0 predicted, 2 background)
+      Late copies  0 ignored
+      Pauses       0
+      Crashes      none
+      Recovery     not needed
+      """)
+  })
+}
+
+test "a cancel is refused in the tick of the source's crash, and the pause stays open"
+    with scenarios {
+  options = "--precopy 9 --latency 2 --outage 3 5 --crash-source 5 --cancel 5 --log"
+  with_tool(() => {
+    expect run_command(options, input: "pages 3\ncompute 20\n") == printed("""
+      0: machine runs compute 20
+      0: source sends page 0 (background)
+      1: source sends page 1 (background)
+      2: destination installs page 0
+      2: source sends page 2 (background)
+      3: connection breaks, and the move pauses
+      5: source crashes
+      5: cancel is refused
+      Trace        unfinished, 1 of 1 step run
+      Move         unfinished, 1 of 3 pages arrived
+      Pre-copy     3 sent, 0 stale
+      Switch       never
+      Cancel       refused at tick 5
+      Stalls       0
+      Pages sent   3 (0 demanded, 0 predicted, 3 background)
+      Late copies  0 ignored
+      Pauses       1 that never ended
+      Crashes      source at tick 5
+      Recovery     impossible: the machine never reached the destination
+      """)
+  })
+}
+
+test "a cancel doesn't end a pause that the destination's crash left open" with scenarios {
+  options = "--precopy 9 --latency 2 --outage 3 5 --crash-destination 4 --cancel 5"
+  with_tool(() => {
+    expect run_command(options, input: "pages 3\ncompute 20\n") == printed("""
+      Trace        finished at tick 20, 1 of 1 step run
+      Move         unfinished, 1 of 3 pages arrived
+      Pre-copy     3 sent, 0 stale
+      Switch       never
+      Cancel       at tick 5
+      Stalls       0
+      Pages sent   3 (0 demanded, 0 predicted, 3 background)
+      Late copies  0 ignored
+      Pauses       1 that never ended
+      Crashes      destination at tick 4
+      Recovery     possible: the source still has the machine, and carries on
+      """)
   })
 }
