@@ -16,8 +16,10 @@ fn Waits.end(edit self, now: Tick) {
   @longest = max(@longest, now - since)
 }
 
+fn Waits.is_open(self) -> Bool { @open_since is not none }
+
 fn Waits.summary(self) -> Text {
-  if @open_since is none { return @ended_summary() }
+  if not @is_open() { return @ended_summary() }
   if @count == 0 { "1 that never ended" } else { "{@ended_summary()}, and 1 that never ended" }
 }
 
@@ -92,7 +94,7 @@ pub fn Tally.record(edit self, now: Tick, event: Event) {
     :stall_ended => @stalls.end(now)
     :paused => @pauses.begin(now)
     :resumed => @pauses.end(now)
-    :cancelled => if @pauses.open_since is not none and @crashes.is_empty() { @pauses.end(now) }
+    :cancelled => @end_pause_at_cancel(now)
     :sent(_, reason) => @sent[Int(reason)] += 1
     :late_copy_ignored(_) => @late_copies += 1
     :trace_finished => @trace_finished_at = now
@@ -109,6 +111,12 @@ pub fn Tally.record(edit self, now: Tick, event: Event) {
       | :cancel_refused
       | :lost_on_the_way => {}
   }
+}
+
+// A cancelled move no longer waits for the connection, so no `:resumed` will end its pause. But if
+// a host has crashed, the move had already stopped for good, and its pause stays open.
+fn Tally.end_pause_at_cancel(edit self, now: Tick) {
+  if @pauses.is_open() and @crashes.is_empty() { @pauses.end(now) }
 }
 
 pub fn Tally.has_trace_finished(self) -> Bool { @trace_finished_at is not none }

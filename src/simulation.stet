@@ -105,12 +105,13 @@ pub type Simulation {
     }
   }
 
-  // A crashed destination never comes back, and the source hears no more from it.
+  // A crashed destination never comes back.
   claim every method {
     if (old @crashed).has(:destination) { @crashed.has(:destination) }
   }
 
-  claim if @crashed.has(:destination) { @notices.packets.items().is_empty() }
+  // Once either host has crashed, the source hears no more.
+  claim if not @crashed.is_empty() { @notices.packets.items().is_empty() }
 
 // Moves a machine whose memory is `image` while it runs the steps, and returns the final state.
 pub fn run(
@@ -274,12 +275,12 @@ fn Simulation.run_tick(edit self, edit log: List<Event>) {
   @update_connection(edit log)
   if not @crashed.has(:destination) { @run_destination(edit log) }
   prove @is_cancel_due() == (old self).is_cancel_due()
-  if @crashed.has(:source) { @apply_cancel(edit log) } else { @run_source(edit log) }
+  @run_source(edit log)
 }
 
 // The move is over from the start of its cancel's tick, so an outage that begins then is no pause.
 fn Simulation.is_moving(self) -> Bool {
-  is_cancelled = @source.is_cancelled() or (@is_cancel_due() and @source.can_cancel())
+  is_cancelled = @source.is_cancelled() or @is_about_to_cancel()
   @crashed.is_empty() and not @source.has_released() and not is_cancelled
 }
 
@@ -288,6 +289,11 @@ fn Simulation.can_send(self) -> Bool { @crashed.is_empty() and @is_connected }
 fn Simulation.can_source_send(self) -> Bool { @can_send() and not @source.is_cancelled() }
 
 fn Simulation.is_cancel_due(self) -> Bool { @upcoming_cancel is some(at) and at <= @now }
+
+// Whether a cancel is due, and will be carried out in the source's turn.
+fn Simulation.is_about_to_cancel(self) -> Bool {
+  @is_cancel_due() and @source.can_cancel() and not @crashed.has(:source)
+}
 
 fn Simulation.apply_cancel(edit self, edit log: List<Event>) {
   // The machine stays where it is, and as it is.
@@ -303,12 +309,8 @@ fn Simulation.apply_cancel(edit self, edit log: List<Event>) {
   }
 
   if not @is_cancel_due() { return }
+  if @is_about_to_cancel() { @source.cancel(edit log) } else { log.push(:cancel_refused) }
   @upcoming_cancel = none
-  if @source.can_cancel() and not @crashed.has(:source) {
-    @source.cancel(edit log)
-  } else {
-    log.push(:cancel_refused)
-  }
 }
 
 fn Simulation.apply_crashes(edit self, edit log: List<Event>) {
@@ -403,6 +405,7 @@ fn Simulation.send_notices(edit self, edit log: List<Event>) {
   while @destination.send(@now, edit log) is some(notice) { @notices.send(notice, @now) }
 }
 
+// A crashed source has no notices to take in, and its turn only serves to refuse a cancel.
 fn Simulation.run_source(edit self, edit log: List<Event>) {
   claim if (old @source).is_running() {
     old @source.original.steps_done
@@ -445,6 +448,7 @@ fn Simulation.run_source(edit self, edit log: List<Event>) {
 
   @deliver_notices(edit log)
   @apply_cancel(edit log)
+  if @crashed.has(:source) { return }
   if @can_source_send() { @send_handover(edit log) }
 
   // Only the next line can run a step, and only if the machine hadn't stopped before this tick.
