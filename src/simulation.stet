@@ -313,15 +313,29 @@ fn Simulation.apply_cancel(edit self, edit log: List<Event>) {
   @upcoming_cancel = none
 }
 
+// Whether both the trace and the move have finished.
+fn Simulation.has_finished(self) -> Bool {
+  @destination.machine.state is :finished and @source.has_released()
+}
+
+// Whether the trace has finished, and the move has finished or been cancelled.
+fn Simulation.is_over(self) -> Bool {
+  @has_finished() or (@source.is_cancelled() and @source.next_step() is none)
+}
+
+// A crash doesn't happen once everything is over.
+fn Simulation.next_crash(self) -> Crash? {
+  crash = try @upcoming_crashes.first()
+  if @is_over() { none } else { crash }
+}
+
 fn Simulation.apply_crashes(edit self, edit log: List<Event>) {
   claim if (old @crashed).has(:source) { @crashed.has(:source) }
   claim if (old @upcoming_crashes).is_empty() {
     @upcoming_crashes.is_empty() and @crashed == old @crashed
   }
 
-  // Once the trace and the move are both over, the run only goes on for the pages on their way.
-  if @source.is_cancelled() and @source.next_step() is none { @upcoming_crashes.clear() }
-  while @upcoming_crashes.first() is some(crash) and crash.at <= @now {
+  while @next_crash() is some(crash) and crash.at <= @now {
     @crashed.push(crash.host)
     log.push(:crashed(crash.host))
 
@@ -499,8 +513,10 @@ fn Simulation.next_tick(self) -> Tick? {
   claim if result is none and not @crashed.has(:source) { @source.next_step() is none }
   claim if @source.has_released() { @destination.machine.pages.missing_count == 0 }
 
+  // All that a finished move still has in flight is repeats, so its run doesn't wait for them. A
+  // cancelled one goes on, since the pages on their way still arrive.
+  if @has_finished() { return none }
   state = @destination.machine.state
-  if state is :finished and @source.has_released() { return none }
   earliest([
     if state is :ready_at(tick) and not @crashed.has(:destination) { tick } else { none },
     if @crashed.has(:source) { none } else { @source.next_step() },
@@ -509,7 +525,7 @@ fn Simulation.next_tick(self) -> Tick? {
     @notices.next_arrival(),
     if @can_source_send() { @next_send() } else { none },
     @schedule.next_change(@now),
-    @upcoming_crashes.first()?.at,
+    @next_crash()?.at,
     @upcoming_cancel,
   ])
 }
