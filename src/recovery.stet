@@ -32,13 +32,14 @@ pub fn judge(end: Simulation) -> Verdict {
   }
 
   claim if result is :possible(survivor) {
-    can_run_on(end, survivor.host) and (survivor is :running_source) == end.source.is_running()
+    can_run_on(end, survivor.host)
+      and (survivor is :running_source) == not end.source.has_switched()
   }
 
   pages = end.destination.machine.pages
   if end.crashed.has(:destination) {
     if end.crashed.has(:source) { return :impossible(:both_hosts) }
-    if end.source.is_running() { return :possible(:running_source) }
+    if not end.source.has_switched() { return :possible(:running_source) }
     if end.source.has_released() { return :impossible(:released) }
     changed = pages.changed_count()
     if changed > 0 { :impossible(:changed(changed)) } else { :possible(:source) }

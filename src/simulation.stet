@@ -49,7 +49,7 @@ pub type Simulation {
   // The machine never runs on both hosts at once. The destination carries on from the step at which
   // the source stopped, with the source's last versions.
   claim if @destination.machine.has_arrived() {
-    not @source.is_running()
+    @source.has_switched()
       and @destination.machine.first_step == @source.original.steps_done
       and every page: PageNumber {
         @destination.machine.pages.versions.of(page) == @source.original.versions.of(page)
@@ -57,7 +57,7 @@ pub type Simulation {
   }
 
   claim every packet in @handovers.packets.items() {
-    not @source.is_running() and @source.original.is_described_by(packet.message)
+    @source.has_switched() and @source.original.is_described_by(packet.message)
   }
 
   // Every copy holds what its version says, and none is newer than the source's.
@@ -144,20 +144,20 @@ pub fn run(
   }
 
   // If the switch never comes and the source survives, the trace runs to its end there.
-  claim if result.source.is_running() and not result.crashed.has(:source) {
+  claim if not result.source.has_switched() and not result.crashed.has(:source) {
     result.steps_done() == steps.size
   }
 
   // After a cancel, the source has the machine and all of its memory.
   claim if result.source.is_cancelled() {
-    result.source.is_running()
+    not result.source.has_switched()
       and not result.destination.machine.has_arrived()
       and result.source.original.pages.size == image.size
   }
 
   // A cancel is never passed over while the source is up and has the machine.
   claim if settings.cancel_at is not none and not result.crashed.has(:source) {
-    result.source.is_cancelled() == result.source.is_running()
+    result.source.is_cancelled() != result.source.has_switched()
   }
 
   // The verdict on recovery is stated against these, so they have to be the ones that were given.
@@ -170,7 +170,7 @@ pub fn run(
     }
 
     invariant if settings.precopy == 0 {
-      not simulation.source.is_running() and simulation.source.original.steps_done == 0
+      simulation.source.has_switched() and simulation.source.original.steps_done == 0
     }
 
     invariant if settings.cancel_at is none {
@@ -190,7 +190,7 @@ pub fn run(
         and every page in 0..image.size { simulation.has_current_copy(page) }
     }
 
-    prove if simulation.source.is_running() and simulation.source.next_step() is none {
+    prove if not simulation.source.has_switched() and simulation.source.next_step() is none {
       simulation.steps_done() == steps.size
     }
 
@@ -253,13 +253,15 @@ fn Simulation.run_tick(edit self, edit log: List<Event>) {
   // switched.
   claim @source.is_cancelled()
     == ((old @source).is_cancelled()
-      or ((old self).is_cancel_due() and (old @source).is_running() and not @crashed.has(:source)))
+      or ((old self).is_cancel_due()
+        and not (old @source).has_switched()
+        and not @crashed.has(:source)))
 
   claim @upcoming_cancel == if (old self).is_cancel_due() { none } else { old @upcoming_cancel }
 
   // A machine that has stopped at the source never runs there again.
-  claim if not (old @source).is_running() {
-    not @source.is_running() and @source.original.steps_done == old @source.original.steps_done
+  claim if (old @source).has_switched() {
+    @source.has_switched() and @source.original.steps_done == old @source.original.steps_done
   }
 
   claim if (old @crashed).has(:source) { @crashed.has(:source) }
@@ -297,7 +299,7 @@ fn Simulation.is_about_to_cancel(self) -> Bool {
 
 fn Simulation.apply_cancel(edit self, edit log: List<Event>) {
   // The machine stays where it is, and as it is.
-  claim @source.is_running() == (old @source).is_running()
+  claim @source.has_switched() == (old @source).has_switched()
   claim identical(@source.original, old @source.original)
 
   claim if @crashed.has(:source) { identical(@source, old @source) }
@@ -421,12 +423,12 @@ fn Simulation.send_notices(edit self, edit log: List<Event>) {
 
 // A crashed source has no notices to take in, and its turn only serves to refuse a cancel.
 fn Simulation.run_source(edit self, edit log: List<Event>) {
-  claim if (old @source).is_running() {
+  claim if (old @source).has_switched() {
+    @source.has_switched() and @source.original.steps_done == old @source.original.steps_done
+  } else {
     old @source.original.steps_done
       <= @source.original.steps_done
       <= old @source.original.steps_done + 1
-  } else {
-    not @source.is_running() and @source.original.steps_done == old @source.original.steps_done
   }
 
   // From the tick of a cancel on, the source sends nothing.
@@ -437,7 +439,9 @@ fn Simulation.run_source(edit self, edit log: List<Event>) {
   claim @upcoming_cancel == if (old self).is_cancel_due() { none } else { old @upcoming_cancel }
   claim @source.is_cancelled()
     == ((old @source).is_cancelled()
-      or ((old self).is_cancel_due() and (old @source).is_running() and not @crashed.has(:source)))
+      or ((old self).is_cancel_due()
+        and not (old @source).has_switched()
+        and not @crashed.has(:source)))
 
   // The source hears every demand that has arrived.
   claim every packet in (old @notices).packets.items() {
@@ -467,7 +471,7 @@ fn Simulation.run_source(edit self, edit log: List<Event>) {
 
   // Only the next line can run a step, and only if the machine hadn't stopped before this tick.
   prove @source.original.steps_done == old @source.original.steps_done
-  prove (old @source).is_running() or not @source.is_running()
+  prove if (old @source).has_switched() { @source.has_switched() }
   @source.run(@now, edit log)
   if not @can_source_send() { return }
   @source.expire(@now, edit log)
@@ -482,7 +486,7 @@ fn Simulation.send_handover(edit self, edit log: List<Event>) {
 }
 
 fn Simulation.deliver_notices(edit self, edit log: List<Event>) {
-  claim @source.is_running() == (old @source).is_running()
+  claim @source.has_switched() == (old @source).has_switched()
   claim @source.is_cancelled() == (old @source).is_cancelled()
   claim every packet in (old @notices).packets.items() {
     if packet.arrival <= @now and packet.message is :demand(demand) {

@@ -14,7 +14,7 @@ pub type Status = waiting | in_flight | confirmed
 
 // The phase only goes forward. It's `handed_over` once the handover has been answered. A move
 // that's `cancelled` stays so, and its machine goes on running here.
-pub type Phase = running | cancelled | handing_over(Frozen<Handover>) | handed_over
+pub type Phase = precopying | cancelled | handing_over(Frozen<Handover>) | handed_over
 
 type Timer { page: PageNumber, version: Version, due: Tick }
 
@@ -62,7 +62,9 @@ pub type Source {
   }
 
   // Once the machine has stopped here, it never runs here again.
-  claim every method { (old self).is_running() or not @is_running() }
+  claim every method {
+    if (old self).has_switched() { @has_switched() }
+  }
 
   // Only a cancel gives up the move, and nothing takes it up again.
   claim every method except [cancel] { @is_cancelled() == (old self).is_cancelled() }
@@ -99,7 +101,7 @@ pub fn Source.new(
   page_count = original.pages.size
   Source {
     original,
-    phase: if precopy > 0 { :running } else { :handed_over },
+    phase: if precopy > 0 { :precopying } else { :handed_over },
     handover_due: precopy,
     statuses: List.filled(page_count, Status.waiting),
     unconfirmed_count: page_count,
@@ -114,14 +116,14 @@ pub fn Source.has_released(self) -> Bool {
   @unconfirmed_count == 0 and @phase is :handed_over
 }
 
-// Whether the machine has yet to stop for a switch, even if the trace has finished.
-pub fn Source.is_running(self) -> Bool { @phase is :running | :cancelled }
+// Whether the machine has left this host for good. Without pre-copy, it has from the start.
+pub fn Source.has_switched(self) -> Bool { @phase is :handing_over(_) | :handed_over }
 
 pub fn Source.is_cancelled(self) -> Bool { @phase is :cancelled }
 
 // It's too late once the handover has been sent, even if there's no answer. The source can't tell
 // whether the handover or only its answer was lost, so the destination may be running the machine.
-pub fn Source.can_cancel(self) -> Bool { @phase is :running }
+pub fn Source.can_cancel(self) -> Bool { @phase is :precopying }
 
 // Gives up the move, and keeps the machine.
 pub fn Source.cancel(edit self, edit log: List<Event>) {
@@ -193,12 +195,12 @@ fn release(edit original: Original, edit timers: Deque<Timer>, edit log: List<Ev
 // Call this only when the connection is up and neither host has crashed. It switches if that's due,
 // and returns the handover if it's time to send it.
 pub fn Source.hand_over(edit self, now: Tick, edit log: List<Event>) -> Frozen<Handover>? {
-  claim @is_running()
-    == ((old self).is_cancelled()
-      or ((old self).is_running() and now < old @handover_due and @unconfirmed_count > 0))
-  claim if result is some(sent) { not @is_running() and @original.is_described_by(sent) }
+  claim @has_switched()
+    == ((old self).has_switched()
+      or (not (old self).is_cancelled() and (now >= old @handover_due or @unconfirmed_count == 0)))
+  claim if result is some(sent) { @has_switched() and @original.is_described_by(sent) }
 
-  if @phase is :running and (now >= @handover_due or @unconfirmed_count == 0) {
+  if @phase is :precopying and (now >= @handover_due or @unconfirmed_count == 0) {
     @phase = :handing_over(Frozen.of(@original.stop(now, edit log)))
     @handover_due = now
     log.push(:switched)
@@ -217,12 +219,12 @@ pub fn Source.next_handover(self) -> Tick? {
 
 // Runs the machine, unless it has stopped. A page that it writes to has to be sent again.
 pub fn Source.run(edit self, now: Tick, edit log: List<Event>) {
-  claim if not @is_running() { identical(self, old self) and log == old log }
+  claim if @has_switched() { identical(self, old self) and log == old log }
   claim every other: PageNumber {
     @original.versions.of(other) >= (old @original).versions.of(other)
   }
 
-  if not @is_running() { return }
+  if @has_switched() { return }
   page = @original.run(now, edit log) else return
   if @statuses[page] is :confirmed { @unconfirmed_count += 1 }
   @statuses[page] = :waiting
@@ -231,7 +233,7 @@ pub fn Source.run(edit self, now: Tick, edit log: List<Event>) {
 }
 
 pub fn Source.next_step(self) -> Tick? {
-  if @is_running() { @original.ready_at } else { none }
+  if not @has_switched() { @original.ready_at } else { none }
 }
 
 // Gives up on the copies that should have been confirmed by this tick, so that they're sent again.
@@ -255,7 +257,7 @@ pub fn Source.lose_connection(edit self) {
     @statuses[page] == if status is :confirmed { Status.confirmed } else { Status.waiting }
   }
 
-  if not @is_running() { @handover_due = 0 }
+  if @has_switched() { @handover_due = 0 }
   while @timers.first() is some(timer) {
     _ = @requeue(timer.page, timer.version)
     @timers.pop_front()
@@ -330,7 +332,7 @@ pub fn Source.send(edit self, now: Tick, edit log: List<Event>) -> Transfer? {
 
 fn Source.choose(edit self) -> (PageNumber, Reason)? {
   if @newest_urgent() is some(page) { return (page, :demanded) }
-  if @is_running() { return (try @planner.sweep(), :background) }
+  if not @has_switched() { return (try @planner.sweep(), :background) }
   @planner.propose()
 }
 
