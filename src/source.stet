@@ -21,7 +21,8 @@ type Timer { page: PageNumber, version: Version, due: Tick }
 pub type Source {
   pub readonly original: Original,
   pub readonly phase: Phase,
-  handover_due: Tick,  // when to switch, and then when to repeat the handover
+  switch_due: Tick,
+  repeat_handover_at: Tick = 0,  // 0 if it hasn't been sent since the start or the last outage
   pub readonly statuses: List<Status>,
   pub readonly unconfirmed_count: Size,
   pub readonly demands: Map<PageNumber, Size> = Map(),  // the step of each, until it's confirmed
@@ -102,7 +103,7 @@ pub fn Source.new(
   Source {
     original,
     phase: if precopy > 0 { :precopying } else { :handed_over },
-    handover_due: precopy,
+    switch_due: precopy,
     statuses: List.filled(page_count, Status.waiting),
     unconfirmed_count: page_count,
     planner: Planner(page_count, lookahead),
@@ -197,24 +198,27 @@ fn release(edit original: Original, edit timers: Deque<Timer>, edit log: List<Ev
 pub fn Source.hand_over(edit self, now: Tick, edit log: List<Event>) -> Frozen<Handover>? {
   claim @has_switched()
     == ((old self).has_switched()
-      or (not (old self).is_cancelled() and (now >= old @handover_due or @unconfirmed_count == 0)))
+      or (not (old self).is_cancelled() and (now >= old @switch_due or @unconfirmed_count == 0)))
   claim if result is some(sent) { @has_switched() and @original.is_described_by(sent) }
 
-  if @phase is :precopying and (now >= @handover_due or @unconfirmed_count == 0) {
+  if @phase is :precopying and (now >= @switch_due or @unconfirmed_count == 0) {
     @phase = :handing_over(Frozen.of(@original.stop(now, edit log)))
-    @handover_due = now
     log.push(:switched)
   }
 
   :handing_over(handover) = @phase else return none
-  if now < @handover_due { return none }
-  @handover_due = now + @timeout
+  if now < @repeat_handover_at { return none }
+  @repeat_handover_at = now + @timeout
   log.push(:handover_sent)
   handover
 }
 
 pub fn Source.next_handover(self) -> Tick? {
-  if @phase is :handed_over | :cancelled { none } else { @handover_due }
+  match @phase {
+    :precopying => @switch_due
+    :handing_over(_) => @repeat_handover_at
+    :handed_over | :cancelled => none
+  }
 }
 
 // Runs the machine, unless it has stopped. A page that it writes to has to be sent again.
@@ -257,7 +261,7 @@ pub fn Source.lose_connection(edit self) {
     @statuses[page] == if status is :confirmed { Status.confirmed } else { Status.waiting }
   }
 
-  if @has_switched() { @handover_due = 0 }
+  @repeat_handover_at = 0
   while @timers.first() is some(timer) {
     _ = @requeue(timer.page, timer.version)
     @timers.pop_front()
