@@ -114,7 +114,12 @@ pub fn Source.new(
 pub fn Source.has_released(self) -> Bool {
   claim result == (@phase is :handed_over and every status in @statuses { status is :confirmed })
 
-  @unconfirmed_count == 0 and @phase is :handed_over
+  is_move_done(@phase, @unconfirmed_count)
+}
+
+// The source releases its memory as soon as this is true.
+fn is_move_done(phase: Phase, unconfirmed_count: Size) -> Bool {
+  unconfirmed_count == 0 and phase is :handed_over
 }
 
 // Whether the machine has left this host for good. Without pre-copy, it has from the start.
@@ -176,15 +181,13 @@ fn Source.confirm(edit self, page: PageNumber, version: Version, edit log: List<
   @unconfirmed_count -= 1
   if @demands.swap_remove(page) is some(step) { _ = @urgent.remove((step, page)) }
   @planner.remove(page)
-  if @unconfirmed_count == 0 and @phase is :handed_over {
-    release(edit @original, edit @timers, edit log)
-  }
+  if is_move_done(@phase, @unconfirmed_count) { release(edit @original, edit @timers, edit log) }
 }
 
 fn Source.end_handover(edit self, edit log: List<Event>) {
   if @phase is not :handing_over(_) { return }
   @phase = :handed_over
-  if @unconfirmed_count == 0 { release(edit @original, edit @timers, edit log) }
+  if is_move_done(@phase, @unconfirmed_count) { release(edit @original, edit @timers, edit log) }
 }
 
 fn release(edit original: Original, edit timers: Deque<Timer>, edit log: List<Event>) {
@@ -231,9 +234,7 @@ pub fn Source.run(edit self, now: Tick, edit log: List<Event>) {
   if @has_switched() { return }
   page = @original.run(now, edit log) else return
   if @statuses[page] is :confirmed { @unconfirmed_count += 1 }
-  @statuses[page] = :waiting
-  if @demands.get(page) is some(step) { _ = @urgent.put((step, page), ()) }
-  @planner.add(page)
+  wait_again(page, @demands, edit @statuses, edit @urgent, edit @planner)
 }
 
 pub fn Source.next_step(self) -> Tick? {
@@ -271,10 +272,21 @@ pub fn Source.lose_connection(edit self) {
 // Returns false if the page has been confirmed meanwhile, or that copy is stale.
 fn Source.requeue(edit self, page: PageNumber, version: Version) -> Bool {
   if @statuses[page] is not :in_flight or version != @original.versions.of(page) { return false }
-  @statuses[page] = :waiting
-  if @demands.get(page) is some(step) { _ = @urgent.put((step, page), ()) }
-  @planner.add(page)
+  wait_again(page, @demands, edit @statuses, edit @urgent, edit @planner)
   true
+}
+
+// Like `release`, this takes fields and not the Source, whose claims may not hold until it's done.
+fn wait_again(
+  page: PageNumber,
+  demands: Map<PageNumber, Size>,
+  edit statuses: [Status],
+  edit urgent: SortedMap<(Size, PageNumber), ()>,
+  edit planner: Planner,
+) {
+  statuses[page] = :waiting
+  if demands.get(page) is some(step) { _ = urgent.put((step, page), ()) }
+  planner.add(page)
 }
 
 pub fn Source.next_timeout(self) -> Tick? {
