@@ -1,10 +1,11 @@
 // The rules of the machine's new host. It runs the machine, demands each page that stalls it, and
 // tells the source the pattern of its accesses.
-import ./events { Event, Tick }
+import ./events { Event }
 import ./machine { Machine }
 import ./memory { PageNumber }
 import ./patterns { Detector, Pattern }
 import ./protocol { Demand, Handover, Notice, Transfer }
+import ./ticks { Tick }
 import ./versions { Version }
 
 type SentDemand { page: PageNumber, repeat_at: Tick }

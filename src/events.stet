@@ -2,10 +2,6 @@
 import ./memory { PageNumber }
 import ./traces { Step }
 
-// A time on the simulated clock. The move begins at 0. An Int is too small, since a lossy link can
-// take billions of copies, with a billion ticks for each.
-pub type Tick = i128
-
 pub type Host = source | destination
 
 // Why the source chose a page.

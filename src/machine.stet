@@ -1,8 +1,9 @@
 // The virtual machine, which runs its trace at the destination and stalls on each missing page.
-import ./events { Event, Tick }
+import ./events { Event }
 import ./memory { Address, Page, PageNumber }
 import ./page_table { PageTable, Slot }
 import ./protocol { Handover, Transfer }
+import ./ticks { Tick }
 import ./traces { Step }
 import ./unmoved
 

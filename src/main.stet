@@ -2,14 +2,14 @@
 import cli
 import io
 import system
-import ./events { Tick }
 import ./memory
-import ./network { Conditions, Percent, TicksOrZero }
-import ./outages { Outage, ScheduledTick }
+import ./network { Conditions, Percent }
+import ./outages { Outage }
 import ./planner { Lookahead }
 import ./reports { Tally }
 import ./simulation { Crash, Settings }
-import ./traces { Ticks, Trace }
+import ./ticks { ScheduledTick, Tick, Ticks, TicksOrZero }
+import ./traces { Trace }
 
 // Simulates moving a running virtual machine ahead of its memory, and reports how it went.
 data Options {

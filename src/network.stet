@@ -1,9 +1,6 @@
 // The simulated network. It delays, loses, repeats and reorders messages, but never alters one.
 import random
-import ./events { Tick }
-import ./traces { Ticks }
-
-pub type TicksOrZero = Int where 0 <= it <= 1_000_000_000
+import ./ticks { Tick, Ticks, TicksOrZero }
 
 // It's never 100, since a move can't finish if every message is lost.
 pub type Percent = Int where 0 <= it <= 99

@@ -1,7 +1,8 @@
 // The machine as the source has it. It has all of its memory here, so it never stalls.
-import ./events { Event, Tick }
+import ./events { Event }
 import ./memory { Address, Page, PageNumber }
 import ./protocol { Handover, Transfer }
+import ./ticks { Tick }
 import ./traces { Step }
 import ./unmoved
 import ./versions { Versions }

@@ -1,8 +1,5 @@
 // The times at which the connection is broken.
-import ./events { Tick }
-import ./traces { Ticks }
-
-pub type ScheduledTick = Int where 0 <= it <= 1_000_000_000_000_000_000
+import ./ticks { ScheduledTick, Tick, Ticks }
 
 pub data Outage { start: ScheduledTick, length: Ticks }
 

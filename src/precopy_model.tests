@@ -1,12 +1,13 @@
 // A plain model of pre-copy, tick by tick. It has no prediction, and its link only loses messages
 // in an outage, so it needs no timeouts. It marks copies as stale, where the program compares
 // versions.
-import ./events { Event, Host, Reason, Tick }
+import ./events { Event, Host, Reason }
 import ./memory { Address, PageNumber }
 import ./network { Conditions }
 import ./outages { Outage }
 import ./simulation { Crash, Settings }
 import ./test_moves { outcome_of }
+import ./ticks { Tick }
 import ./traces { Step }
 
 const page_count = 4

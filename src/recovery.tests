@@ -1,8 +1,9 @@
-import ./events { Event, Tick }
+import ./events { Event }
 import ./network { Conditions }
 import ./outages { Outage }
 import ./simulation { Crash, Settings }
 import ./test_moves { Crashes, Outcome, SmallMove, outcome_of, small_machine }
+import ./ticks { Tick }
 import ./traces
 
 // Works the verdict out from the events alone, as NOTES.md words it.

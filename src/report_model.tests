@@ -1,8 +1,9 @@
 // A plain model of the report. It works the stalls out from when each page arrived, and the pauses
 // from the outages, so it doesn't rely on the events that the report adds up for those.
-import ./events { Host, Reason, Tick }
+import ./events { Host, Reason }
 import ./recovery
 import ./test_moves { Crashes, Outcome, SmallMove, small_machine }
+import ./ticks { Tick }
 import ./traces { Step }
 
 data Waits { lengths: List<Int> = [], is_open: Bool = false }

@@ -1,8 +1,9 @@
 // Adds up a move's events, and words the report.
 import unicode
-import ./events { Event, Reason, Tick }
+import ./events { Event, Reason }
 import ./recovery
 import ./simulation { Crash, Simulation }
+import ./ticks { Tick }
 
 // Waits of one kind, which never overlap. The numbers are for those that have ended.
 type Waits { count: Int = 0, total: Tick = 0, longest: Tick = 0, open_since: Tick? = none }

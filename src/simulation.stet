@@ -1,16 +1,17 @@
 // Joins the two hosts by the network, and drives them from one clock.
 import random
 import ./destination { Destination }
-import ./events { Event, Host, Tick }
+import ./events { Event, Host }
 import ./machine { Machine }
 import ./memory { Page, PageNumber }
-import ./network { Channel, Conditions, TicksOrZero }
+import ./network { Channel, Conditions }
 import ./original { Original }
 import ./outages { Outage, Schedule }
 import ./planner { Lookahead }
 import ./protocol { Handover, Notice, Transfer }
 import ./source { Source }
-import ./traces { Step, Ticks }
+import ./ticks { Tick, Ticks, TicksOrZero }
+import ./traces { Step }
 import ./unmoved
 
 // A host that crashes loses its memory and never comes back. What the source has sent may still

@@ -2,11 +2,12 @@
 // pre-copy, it also runs the machine at first, and then hands it over, unless the move is
 // cancelled.
 import sorted { SortedMap }
-import ./events { Event, Reason, Tick }
+import ./events { Event, Reason }
 import ./memory { PageNumber }
 import ./original { Original }
 import ./planner { Lookahead, Planner }
 import ./protocol { Demand, Handover, Notice, Transfer }
+import ./ticks { Tick }
 import ./versions { Version }
 
 // Of a page's current copy.

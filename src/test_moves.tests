@@ -1,9 +1,10 @@
 // Generated moves, and a way to run them, for the tests of several modules.
-import ./events { Event, Tick }
+import ./events { Event }
 import ./memory { Address, PageNumber, WordNumber }
 import ./network { Conditions }
 import ./outages { Outage }
 import ./simulation { Crash, Settings, Simulation }
+import ./ticks { Tick }
 import ./traces { Step }
 
 pub data Outcome { end: Simulation, history: List<(Tick, Event)> }

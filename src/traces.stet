@@ -1,10 +1,9 @@
 // An access trace says how large the machine is, and what it does from the moment of the move.
 import ./memory { Address, PageNumber, WordNumber }
+import ./ticks { Ticks }
 
 // The limit keeps a simulation within the memory that README.md gives.
 type PageCount = Int where 1 <= it <= 16_777_216
-
-pub type Ticks = Int where 1 <= it <= 1_000_000_000
 
 pub type Step = read(Address) | write(Address, Int) | compute(Ticks)
 
