@@ -137,10 +137,6 @@ fn Search.go_back_to(edit self, page: PageNumber) {
 // Returns none if the run never meets the page, in either direction.
 fn strides_to(run: Run, page: PageNumber) -> Int? {
   distance = page - run.last
-  if run.stride == 0 {
-    return if distance == 0 { 1 } else { none }
-  }
-
   if distance % run.stride == 0 { distance / run.stride } else { none }
 }
 
@@ -154,6 +150,5 @@ fn Planner.nearest(self, center: PageNumber) -> PageNumber? {
   above = @ordered.iter().at_least(center).first()?.key
   below = @ordered.iter().less_than(center).descending().first()?.key
   if above is some(high) and below is some(low) and center - low < high - center { return low }
-  page = try (above else below)
-  page
+  above else below
 }

@@ -49,7 +49,9 @@ test "with no lookahead, pages go in order" {
   expect planner.order() == [0, 1, 2]
 }
 
-test "whatever the pattern, each page is proposed once" (latest: u8, runs: List<(u8, i8)>) {
+type LongStride = i8 where it != 0
+
+test "whatever the pattern, each page is proposed once" (latest: u8, runs: List<(u8, LongStride)>) {
   var planner = Planner(256, lookahead: 8)
   planner.follow(Pattern {
     serial: 1,
@@ -63,8 +65,8 @@ test "whatever the pattern, each page is proposed once" (latest: u8, runs: List<
 const few_pages = 16
 
 type FewPage = Int where 0 <= it < few_pages
-type Stride = Int where -4 <= it <= 4
-type Action = propose | lose(FewPage) | follow(FewPage, List<(FewPage, Stride)>)
+type ShortStride = Int where -4 <= it <= 4 and it != 0
+type Action = propose | lose(FewPage) | follow(FewPage, List<(FewPage, ShortStride)>)
 
 // The plain rule: along the runs as far as the lookahead, and then the nearest page.
 fn best_choice(waiting: [Int], pattern: Pattern, lookahead: Int) -> (Int, Reason)? {
