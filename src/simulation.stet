@@ -299,6 +299,8 @@ fn Simulation.is_about_to_cancel(self) -> Bool {
 }
 
 fn Simulation.apply_cancel(edit self, edit log: List<Event>) {
+  claim @source.is_cancelled() == ((old @source).is_cancelled() or (old self).is_about_to_cancel())
+
   // The machine stays where it is, and as it is.
   claim @source.has_switched() == (old @source).has_switched()
   claim identical(@source.original, old @source.original)
@@ -451,12 +453,7 @@ fn Simulation.run_source(edit self, edit log: List<Event>) {
     }
   }
 
-  // If a demanded page is left waiting, nothing but a demanded page went onto the link.
-  claim if any page, _ in @source.demands { @source.statuses[page] is :waiting } {
-    every packet in @transfers.packets.items() {
-      (old @transfers).packets.items().has(packet) or @source.demands.has(packet.message.page)
-    }
-  }
+  claim @puts_demands_first(since: old @transfers)
 
   // Nothing goes ahead of a demanded page that the machine still lacks, not even another demand.
   claim every page, _ in @source.demands {
@@ -474,7 +471,23 @@ fn Simulation.run_source(edit self, edit log: List<Event>) {
   prove @source.original.steps_done == old @source.original.steps_done
   prove if (old @source).has_switched() { @source.has_switched() }
   @source.run(@now, edit log)
-  if not @can_source_send() { return }
+  if @can_source_send() { @send_page(edit log) }
+}
+
+// If a demanded page is left waiting, nothing but a demanded page has gone onto the link.
+spec fn Simulation.puts_demands_first(self, since: Channel<Transfer>) -> Bool {
+  is_demand_waiting = any page, _ in @source.demands { @source.statuses[page] is :waiting }
+  not is_demand_waiting or every packet in @transfers.packets.items() {
+    since.packets.items().has(packet) or @source.demands.has(packet.message.page)
+  }
+}
+
+fn Simulation.send_page(edit self, edit log: List<Event>) {
+  proved require @can_source_send()
+  claim identical(@source.phase, old @source.phase)
+  claim identical(@source.original, old @source.original)
+  claim @puts_demands_first(since: old @transfers)
+
   @source.expire(@now, edit log)
   if @now >= @link_free_at and @source.send(@now, edit log) is some(transfer) {
     @transfers.send(transfer, @now)
@@ -483,6 +496,8 @@ fn Simulation.run_source(edit self, edit log: List<Event>) {
 }
 
 fn Simulation.send_handover(edit self, edit log: List<Event>) {
+  claim @source.is_cancelled() == (old @source).is_cancelled()
+
   if @source.hand_over(@now, edit log) is some(handover) { @handovers.send(handover, @now) }
 }
 

@@ -239,7 +239,7 @@ pub fn Source.run(edit self, now: Tick, edit log: List<Event>) {
 }
 
 pub fn Source.next_step(self) -> Tick? {
-  if not @has_switched() { @original.ready_at } else { none }
+  if @has_switched() { none } else { @original.ready_at }
 }
 
 // Gives up on the copies that should have been confirmed by this tick, so that they're sent again.
