@@ -2,7 +2,7 @@
 import server/scenarios { CommandResult, run_command, start_command }
 import ./events { Host }
 import ./report_model { expected_report }
-import ./test_moves { Crashes, Few, SmallMove, SmallStep, outcome_of, small_machine }
+import ./test_moves { Extra, Few, SmallMove, SmallStep, small_machine }
 
 const small_trace = "pages 100\nread 99 1\nwrite 50 0 -7\nread 50 0\nread 50 1\n"
 
@@ -57,59 +57,41 @@ test "the report shows where a crash stopped the machine" with scenarios {
   })
 }
 
-fn arguments_for(move: SmallMove, crashes: Crashes, precopy: u8, cancel_at: u8?) -> Text {
+fn arguments_for(move: SmallMove) -> Text {
   var line = "--latency {move.latency} --jitter {move.jitter else 0} --seed {move.seed}"
   line.add(" --loss {move.loss} --duplication {move.duplication}")
   line.add(" --page-interval {move.page_interval} --lookahead {move.lookahead else 0}")
-  if precopy > 0 { line.add(" --precopy {precopy}") }
-  if cancel_at is some(at) { line.add(" --cancel {at}") }
+  if move.precopy > 0 { line.add(" --precopy {move.precopy}") }
+  if move.has_cancel { line.add(" --cancel {move.cancel_at}") }
   for (start, length) in move.outages { line.add(" --outage {start} {length}") }
-  for crash in crashes.list() { line.add(" --crash-{crash.host.name} {crash.at}") }
+  if move.source_crash is some(at) { line.add(" --crash-source {at}") }
+  if move.destination_crash is some(at) { line.add(" --crash-destination {at}") }
   line
 }
 
-fn check_report(move: SmallMove, crashes: Crashes, precopy: u8 = 0, cancel_at: u8? = none) {
-  settings = Settings {
-    ..move.settings(precopy),
-    crashes: crashes.list(),
-    cancel_at: cancel_at.map(at => Tick(at)),
-  }
-
-  outcome = outcome_of(small_machine, move.steps(), settings)
+fn check_report(move: SmallMove) {
   input = "pages {small_machine}\n" + move.steps().map(step => step.line()).join("\n")
-  expect run_command(arguments_for(move, crashes, precopy, cancel_at), input: input)
-    == printed(expected_report(move, crashes, precopy, cancel_at, outcome))
+  expect run_command(arguments_for(move), input: input) == printed(expected_report(move))
 }
 
-test "on any link, the report agrees with a plain model" (move: SmallMove, crashes: Crashes)
-    with scenarios {
+fn check_with_and_without_crashes(drawn: SmallMove, extras: [Extra]) {
   with_tool(() => {
-    check_report(move, Crashes { source_at: none, destination_at: none })
-    check_report(move, crashes)
+    check_report(drawn.with_only(extras))
+    check_report(drawn.with_only(extras + [:crashes]))
   })
 }
 
-test "with pre-copy too, the report agrees with the model" (
-  move: SmallMove,
-  crashes: Crashes,
-  precopy: u8,
-) with scenarios {
-  with_tool(() => {
-    check_report(move, Crashes { source_at: none, destination_at: none }, precopy)
-    check_report(move, crashes, precopy)
-  })
+// Stet gives each test a fixed amount of work, so one test would try far fewer moves than three do.
+test "on any link, the report agrees with a plain model" (drawn: SmallMove) with scenarios {
+  check_with_and_without_crashes(drawn, [])
 }
 
-test "with a cancel too, the report agrees with the model" (
-  move: SmallMove,
-  crashes: Crashes,
-  precopy: u8,
-  cancel_at: u8,
-) with scenarios {
-  with_tool(() => {
-    check_report(move, Crashes { source_at: none, destination_at: none }, precopy, cancel_at)
-    check_report(move, crashes, precopy, cancel_at)
-  })
+test "with pre-copy too, the report agrees with the model" (drawn: SmallMove) with scenarios {
+  check_with_and_without_crashes(drawn, [:precopy])
+}
+
+test "with a cancel too, the report agrees with the model" (drawn: SmallMove) with scenarios {
+  check_with_and_without_crashes(drawn, [:precopy, :cancel])
 }
 
 const bumpy_move = SmallMove {
@@ -126,20 +108,24 @@ const bumpy_move = SmallMove {
 
 // Generated crashes seldom fall on the very tick at which a stall or a pause begins or ends.
 test "the report agrees with the model at each tick of a crash" with scenarios {
-  precopy = each<u8>(0, 4, 13)
+  move = SmallMove { ..bumpy_move, precopy: each<u8>(0, 4, 13) }
   with_tool(() => {
     for at in 0..50 {
-      check_report(bumpy_move, Crashes { source_at: u16(at), destination_at: none }, precopy)
-      check_report(bumpy_move, Crashes { source_at: none, destination_at: u16(at) }, precopy)
+      for host in Host.all { check_report(move.with_crash(host, u16(at))) }
     }
   })
 }
 
 test "the report agrees with the model at each tick of a cancel" with scenarios {
-  precopy = each<u8>(0, 4, 13)
-  crashes = Crashes { source_at: each<u16?>(none, 14), destination_at: each<u16?>(none, 14, 18) }
+  move = SmallMove {
+    ..bumpy_move,
+    precopy: each<u8>(0, 4, 13),
+    source_crash: each<u16?>(none, 14),
+    destination_crash: each<u16?>(none, 14, 18),
+  }
+
   with_tool(() => {
-    for at in 0..25 { check_report(bumpy_move, crashes, precopy, u8(at)) }
+    for at in 0..25 { check_report(move.with_cancel(u8(at))) }
   })
 }
 

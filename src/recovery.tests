@@ -2,7 +2,7 @@ import ./events { Event }
 import ./network { Conditions }
 import ./outages { Outage }
 import ./simulation { Crash, Settings }
-import ./test_moves { Crashes, Outcome, SmallMove, outcome_of, small_machine }
+import ./test_moves { Outcome, SmallMove, outcome_of, small_machine }
 import ./ticks { Tick }
 import ./traces
 
@@ -49,19 +49,9 @@ fn check_crashes(outcome: Outcome, page_count: Size, settings: Settings) {
   expect judge(outcome.end) == expected_verdict(outcome, page_count, settings.precopy)
 }
 
-test "the verdict and its reason follow from what happened" (
-  move: SmallMove,
-  crashes: Crashes,
-  precopy: u8,
-  cancel_at: u8,
-) {
-  settings = Settings {
-    ..move.settings(each(0, precopy)),
-    crashes: crashes.list(),
-    cancel_at: each<Tick?>(none, cancel_at),
-  }
-
-  check_crashes(outcome_of(small_machine, move.steps(), settings), small_machine, settings)
+test "the verdict and its reason follow from what happened" (drawn: SmallMove) {
+  move = each(drawn.variants([:precopy, :cancel], kept: [:crashes]))
+  check_crashes(move.outcome(), small_machine, move.settings())
 }
 
 // Page 0 is written twice, and page 1 gets the value that it already has.

@@ -2,7 +2,7 @@
 // from the outages, so it doesn't rely on the events that the report adds up for those.
 import ./events { Host, Reason }
 import ./recovery
-import ./test_moves { Crashes, Outcome, SmallMove, small_machine }
+import ./test_moves { Outcome, SmallMove, small_machine }
 import ./ticks { Tick }
 import ./traces { Step }
 
@@ -132,16 +132,12 @@ fn crashes_of(outcome: Outcome) -> Text {
   crashes.sorted_by(crash => crash.0).map(crash => crash.1).join(", ")
 }
 
-pub fn expected_report(
-  move: SmallMove,
-  crashes: Crashes,
-  precopy: Int,
-  cancel_at: u8?,
-  outcome: Outcome,
-) -> Text {
+pub fn expected_report(move: SmallMove) -> Text {
+  outcome = move.outcome()
   steps = move.steps()
-  source_stop = crashes.source_at.map(at => Int(at)) else never_tick
-  destination_stop = crashes.destination_at.map(at => Int(at)) else never_tick
+  precopy = move.precopy
+  source_stop = move.source_crash.map(at => Int(at)) else never_tick
+  destination_stop = move.destination_crash.map(at => Int(at)) else never_tick
   released_at = outcome.ticks_of(:released).first()
   var progress = Progress {}
   start: Int? = if precopy == 0 { 0 } else { progress.run_at_source(steps, outcome, source_stop) }
@@ -150,7 +146,8 @@ pub fn expected_report(
   }
 
   var more_rows = precopy_rows(outcome, precopy), cancelled = never_tick
-  if cancel_at is some(at) {
+  if move.has_cancel {
+    at = move.cancel_at
     has_switched = outcome.ticks_of(:switched).any(tick => tick < at)
     is_refused = precopy == 0 or source_stop <= at or has_switched
     more_rows.add("\nCancel       {if is_refused { "refused " } else { "" }}at tick {at}")

@@ -1,9 +1,7 @@
 import ./memory { Address }
 import ./recovery
 import ./reports
-import ./test_moves {
-  Crashes, Few, Outcome, SmallMove, outcome_of, reads_without_a_move, small_machine,
-}
+import ./test_moves { Few, Outcome, SmallMove, outcome_of, reads_without_a_move, small_machine }
 
 const good_link = Settings { conditions: Conditions { latency: 5 } }
 
@@ -121,8 +119,9 @@ test "scans that take turns are all predicted" {
   expect stalls_in_scans(scans, lookahead: 0) == 300
 }
 
-test "on any link, the move finishes and the reads are as without it" (move: SmallMove) {
-  outcome = outcome_of(small_machine, move.steps(), move.settings())
+test "on any link, the move finishes and the reads are as without it" (drawn: SmallMove) {
+  move = drawn.plain()
+  outcome = move.outcome()
   expect outcome.end.destination.machine.reads == reads_without_a_move(move.steps())
   expect outcome.ticks_of(:trace_finished).size == 1
   [released] = outcome.ticks_of(:released) else panic("the source has to release once")
@@ -131,18 +130,18 @@ test "on any link, the move finishes and the reads are as without it" (move: Sma
   }
 }
 
-test "if nothing is lost, no page is sent or demanded twice" (move: SmallMove) {
-  lossless = SmallMove { ..move, loss: 0, outages: [] }
-  outcome = outcome_of(small_machine, move.steps(), lossless.settings())
+test "if nothing is lost, no page is sent or demanded twice" (drawn: SmallMove) {
+  outcome = SmallMove { ..drawn.plain(), loss: 0, outages: [] }.outcome()
   expect outcome.history.count(((_, event)) => event is :sent(_, _)) == small_machine
   for page in 0..small_machine { expect outcome.ticks_of(:demanded(page)).size <= 1 }
 }
 
 fn round_trip(move: SmallMove) -> Int { 2 * (move.latency + (move.jitter else 0)) }
 
-test "a page is only sent again after a break or the longest round trip" (move: SmallMove) {
+test "a page is only sent again after a break or the longest round trip" (drawn: SmallMove) {
+  move = drawn.plain()
   var in_flight_since = Map<Int, Tick>()
-  for (tick, event) in outcome_of(small_machine, move.steps(), move.settings()).history {
+  for (tick, event) in move.outcome().history {
     match event {
       :sent(page, _) => expect in_flight_since.put(page, tick) is none
       :timed_out(page) => expect in_flight_since.swap_remove(page) == tick - round_trip(move)
@@ -152,8 +151,9 @@ test "a page is only sent again after a break or the longest round trip" (move: 
   }
 }
 
-test "a stall demands its page at once, and again after each timeout or break" (move: SmallMove) {
-  outcome = outcome_of(small_machine, move.steps(), move.settings())
+test "a stall demands its page at once, and again after each timeout or break" (drawn: SmallMove) {
+  move = drawn.plain()
+  outcome = move.outcome()
   for page in 0..small_machine {
     var expected = List<Tick>()
     if outcome.ticks_of(:stalled(page)) is [start] {
@@ -178,9 +178,9 @@ test "a hint that's lost in a break is repeated when the connection is back" {
   expect outcome.ticks_of(:sent(98, :predicted)) == [11]
 }
 
-test "nothing crosses a broken connection" (move: SmallMove, precopy: u8) {
-  settings = move.settings(each(0, precopy))
-  for (tick, event) in outcome_of(small_machine, move.steps(), settings).history {
+test "nothing crosses a broken connection" (drawn: SmallMove) {
+  move = each(drawn.variants([:precopy]))
+  for (tick, event) in move.outcome().history {
     if event is :sent(_, _)
         | :demanded(_)
         | :installed(_)
@@ -199,11 +199,12 @@ test "a move finishes even if nearly every message is lost" {
 }
 
 test "recovery is possible exactly if the survivor has the whole machine" (
-  move: SmallMove,
+  drawn: SmallMove,
   host: Host,
   at: u8,
 ) {
-  outcome = outcome_of(small_machine, move.steps(), crashing(host, at, move.settings()))
+  move = drawn.plain().with_crash(host, at)
+  outcome = move.outcome()
   happened = outcome.history.map(((_, event)) => event)
   is_whole = match host {
     :source => happened.count(event => event is :installed(_)) == small_machine
@@ -220,16 +221,11 @@ test "recovery is possible exactly if the survivor has the whole machine" (
   expect reads == reads_without_a_move(move.steps())[..reads.size]
 }
 
-test "skipping idle ticks changes nothing" (
-  move: SmallMove,
-  crash: (Host, u8)?,
-  precopy: u8,
-  cancel_at: u8,
-) {
-  link = Settings { ..move.settings(each(0, precopy)), cancel_at: each<Tick?>(none, cancel_at) }
-  settings = if crash is some((host, at)) { crashing(host, at, link) } else { link }
-  outcome = outcome_of(small_machine, move.steps(), settings)
-  var slow = Simulation(memory.initial(small_machine), move.steps(), settings)
+test "skipping idle ticks changes nothing" (drawn: SmallMove, crash: (Host, u8)?) {
+  var move = each(drawn.variants([:precopy, :cancel]))
+  if crash is some((host, at)) { move = move.with_crash(host, at) }
+  outcome = move.outcome()
+  var slow = Simulation(memory.initial(small_machine), move.steps(), move.settings())
   var history = List<(Tick, Event)>()
   for tick in 0..=outcome.end.now {
     var log = List<Event>()
@@ -242,13 +238,13 @@ test "skipping idle ticks changes nothing" (
 }
 
 // Runs one tick, and compares its events with what's seen on the link before and after.
-fn Simulation.check_tick(edit self, move: SmallMove, crashes: [Crash]) {
+fn Simulation.check_tick(edit self, move: SmallMove) {
   before = copy self
   var log = List<Event>()
   @run_tick(edit log)
 
-  can_arrive = not move.is_broken_at(@now)
-    and not crashes.any(crash => crash.host is :destination and crash.at <= @now)
+  can_arrive =
+    not move.is_broken_at(@now) and not (move.destination_crash is some(at) and at <= @now)
   in_flight = before.transfers.packets.unordered()
   arrived = in_flight.filter(packet => can_arrive and packet.arrival <= @now)
   for page in 0..small_machine {
@@ -270,19 +266,19 @@ fn Simulation.check_tick(edit self, move: SmallMove, crashes: [Crash]) {
   }
 }
 
-test "the events tell of each copy that's sent or arrives" (move: SmallMove, crashes: Crashes) {
-  settings = Settings { ..move.settings(), crashes: crashes.list() }
-  var simulation = Simulation(memory.initial(small_machine), move.steps(), settings)
+test "the events tell of each copy that's sent or arrives" (drawn: SmallMove) {
+  move = drawn.with_only([:crashes])
+  var simulation = Simulation(memory.initial(small_machine), move.steps(), move.settings())
   loop {
-    simulation.check_tick(move, settings.crashes)
+    simulation.check_tick(move)
     simulation.now = simulation.next_tick() else break
   }
 }
 
 // Runs a move with one outage, and checks its lines in the log against what was on the link.
-fn check_outage(move: SmallMove, settings: Settings, outage: Outage) {
+fn check_outage(move: SmallMove, outage: Outage) {
   var simulation = Simulation(memory.initial(small_machine), move.steps(), Settings {
-    ..settings,
+    ..move.settings(),
     outages: [outage],
   })
 
@@ -304,24 +300,22 @@ fn check_outage(move: SmallMove, settings: Settings, outage: Outage) {
 }
 
 test "however a move ends, an outage is logged exactly if it loses a page or a handover" (
-  move: SmallMove,
-  precopy: u8,
+  drawn: SmallMove,
   at: u8,
   delay: Few,
   length: Few,
 ) {
-  link = move.settings(each(0, precopy))
-  settings = each(link, crashing(:source, at, link), crashing(:destination, at, link), Settings {
-    ..link,
-    cancel_at: at,
-  })
+  unbroken = SmallMove { ..each(drawn.variants([:precopy])), outages: [] }
+  move = each(
+    unbroken,
+    unbroken.with_crash(:source, at),
+    unbroken.with_crash(:destination, at),
+    unbroken.with_cancel(at),
+  )
 
-  unbroken = outcome_of(small_machine, move.steps(), Settings { ..settings, outages: [] })
-  for (tick, event) in unbroken.history {
+  for (tick, event) in move.outcome().history {
     if event is not :crashed(_) | :cancelled | :released { continue }
-    for start in [Int(tick), Int(tick) + delay] {
-      check_outage(move, settings, Outage { start, length })
-    }
+    for start in [Int(tick), Int(tick) + delay] { check_outage(move, Outage { start, length }) }
   }
 }
 
@@ -354,19 +348,18 @@ test "a move that outlasts a 64-bit clock finishes, and is reported" {
   expect tally.report(outcome.end).contains("finished at tick 9,223,372,036,854,775,916, 100 of")
 }
 
-test "a move goes the same way however late it begins" (move: SmallMove, lead: u8) {
-  start = Int.max_value() - lead
-  settings = Settings { ..move.settings(), outages: [] }
-  late = outcome_from(start, small_machine, move.steps(), settings)
-  expect late.history.map(((tick, event)) => (tick - start, event))
-    == outcome_of(small_machine, move.steps(), settings).history
+test "a move goes the same way however late it begins" (drawn: SmallMove, margin: u8) {
+  move = SmallMove { ..drawn.plain(), outages: [] }
+  start = Int.max_value() - margin
+  late = outcome_from(start, small_machine, move.steps(), move.settings())
+  expect late.history.map(((tick, event)) => (tick - start, event)) == move.outcome().history
 }
 
 test "with pre-copy, each step runs once, on one host at a time, and reads as it should" (
-  move: SmallMove,
-  lead: u8,
+  drawn: SmallMove,
 ) {
-  outcome = outcome_of(small_machine, move.steps(), move.settings(max(lead, 1)))
+  move = SmallMove { ..drawn.plain(), precopy: max(drawn.precopy, 1) }
+  outcome = move.outcome()
   expect outcome.end.reads() == reads_without_a_move(move.steps())
   expect outcome.history.filter_map(((_, event)) => if event is :ran(step) { step } else { none })
     == move.steps()
@@ -398,12 +391,9 @@ test "no stale copy is used, however the messages are reordered" {
   expect drops > 0
 }
 
-test "if nothing is lost, pre-copy repeats nothing that's still current" (
-  move: SmallMove,
-  lead: u8,
-) {
-  lossless = SmallMove { ..move, loss: 0, outages: [] }
-  outcome = outcome_of(small_machine, move.steps(), lossless.settings(max(lead, 1)))
+test "if nothing is lost, pre-copy repeats nothing that's still current" (drawn: SmallMove) {
+  move = SmallMove { ..drawn.plain(), precopy: max(drawn.precopy, 1), loss: 0, outages: [] }
+  outcome = move.outcome()
   expect outcome.ticks_of(:handover_sent) == outcome.ticks_of(:switched)
   expect not outcome.history.any(((_, event)) => event is :timed_out(_))
 }
@@ -429,27 +419,24 @@ test "after the switch, stale pages go in order, until a demand and its hint arr
   expect outcome.ticks_of(:sent(91, :predicted)) == [15]
 }
 
-test "a cancel keeps the machine at the source, or else changes nothing" (
-  move: SmallMove,
-  crashes: Crashes,
-  precopy: u8,
-  at: u8,
-) {
-  settings = Settings { ..move.settings(each(0, precopy)), crashes: each([], crashes.list()) }
-  plain = outcome_of(small_machine, move.steps(), settings)
-  outcome = outcome_of(small_machine, move.steps(), Settings { ..settings, cancel_at: at })
-  is_too_late = plain.ticks_of(:switched).any(tick => tick < at)
-    or plain.ticks_of(:crashed(:source)).any(tick => tick <= at)
-  if settings.precopy == 0 or is_too_late {
-    expect outcome.history.filter(((_, event)) => event is not :cancel_refused) == plain.history
-    expect outcome.end.reads() == plain.end.reads()
-    expect recovery.judge(outcome.end) == recovery.judge(plain.end)
+test "a cancel keeps the machine at the source, or else changes nothing" (drawn: SmallMove) {
+  move = each(drawn.variants([:precopy, :crashes]))
+  at = drawn.cancel_at
+  uncancelled = move.outcome()
+  outcome = move.with_cancel(at).outcome()
+  is_too_late = uncancelled.ticks_of(:switched).any(tick => tick < at)
+    or uncancelled.ticks_of(:crashed(:source)).any(tick => tick <= at)
+  if move.precopy == 0 or is_too_late {
+    expect outcome.history.filter(((_, event)) => event is not :cancel_refused)
+      == uncancelled.history
+    expect outcome.end.reads() == uncancelled.end.reads()
+    expect recovery.judge(outcome.end) == recovery.judge(uncancelled.end)
     return
   }
 
   expect outcome.ticks_of(:cancelled) == [at]
   expect outcome.history.filter(((tick, _)) => tick < at)
-    == plain.history.filter(((tick, _)) => tick < at)
+    == uncancelled.history.filter(((tick, _)) => tick < at)
   for (tick, event) in outcome.history {
     if tick >= at {
       expect event is :cancelled

@@ -1,5 +1,5 @@
 // Generated moves, and a way to run them, for the tests of several modules.
-import ./events { Event }
+import ./events { Event, Host }
 import ./memory { Address, PageNumber, WordNumber }
 import ./network { Conditions }
 import ./outages { Outage }
@@ -67,6 +67,8 @@ pub fn SmallStep.step(self) -> Step {
   }
 }
 
+// Chance alone would seldom leave out the pre-copy, the cancel or the crashes, so a test chooses
+// which of them to keep, by `plain`, `with_only` or `variants`.
 pub data SmallMove {
   small_steps: List<SmallStep>,
   latency: Few,
@@ -77,6 +79,43 @@ pub data SmallMove {
   lookahead: Few?,
   seed: Int,
   outages: List<(u8, Few)>,
+  precopy: u8 = 0,
+  has_cancel: Bool = false,
+  cancel_at: u8 = 0,  // not optional, so that every generated move can be tried with a cancel
+  source_crash: u16? = none,
+  destination_crash: u16? = none,
+}
+
+pub type Extra = precopy | cancel | crashes
+
+pub fn SmallMove.with_only(self, extras: [Extra]) -> SmallMove {
+  SmallMove {
+    ..self,
+    precopy: if extras.has(:precopy) { @precopy } else { 0 },
+    has_cancel: extras.has(:cancel),
+    source_crash: if extras.has(:crashes) { @source_crash } else { none },
+    destination_crash: if extras.has(:crashes) { @destination_crash } else { none },
+  }
+}
+
+pub fn SmallMove.plain(self) -> SmallMove { @with_only([]) }
+
+// Returns the move with and without each of the `optional` extras, in every combination.
+pub fn SmallMove.variants(self, optional: [Extra], kept: [Extra] = []) -> List<SmallMove> {
+  var choices: List<List<Extra>> = [kept]
+  for extra in optional { choices += choices.map(choice => choice + [extra]) }
+  choices.map(choice => @with_only(choice))
+}
+
+pub fn SmallMove.with_cancel(self, at: u8) -> SmallMove {
+  SmallMove { ..self, has_cancel: true, cancel_at: at }
+}
+
+pub fn SmallMove.with_crash(self, host: Host, at: u16) -> SmallMove {
+  match host {
+    :source => SmallMove { ..self, source_crash: at }
+    :destination => SmallMove { ..self, destination_crash: at }
+  }
 }
 
 // The steps end by reading every word, so that no damage goes unseen.
@@ -89,7 +128,10 @@ pub fn SmallMove.steps(self) -> List<Step> {
   steps
 }
 
-pub fn SmallMove.settings(self, precopy: u8 = 0) -> Settings {
+pub fn SmallMove.settings(self) -> Settings {
+  var crashes = List<Crash>()
+  if @source_crash is some(at) { crashes.push(Crash { host: :source, at }) }
+  if @destination_crash is some(at) { crashes.push(Crash { host: :destination, at }) }
   Settings {
     conditions: Conditions {
       latency: @latency,
@@ -99,23 +141,18 @@ pub fn SmallMove.settings(self, precopy: u8 = 0) -> Settings {
     },
     page_interval: @page_interval,
     lookahead: @lookahead else 0,
-    precopy,
+    precopy: @precopy,
     seed: @seed,
     outages: @outages.map(((start, length)) => Outage { start, length }),
+    crashes,
+    cancel_at: if @has_cancel { @cancel_at } else { none },
   }
 }
 
+pub fn SmallMove.outcome(self) -> Outcome { outcome_of(small_machine, @steps(), @settings()) }
+
 pub fn SmallMove.is_broken_at(self, tick: Tick) -> Bool {
   @outages.any(((start, length)) => start <= tick < Int(start) + length)
-}
-
-pub data Crashes { source_at: u16?, destination_at: u16? }
-
-pub fn Crashes.list(self) -> List<Crash> {
-  var crashes = List<Crash>()
-  if @source_at is some(at) { crashes.push(Crash { host: :source, at }) }
-  if @destination_at is some(at) { crashes.push(Crash { host: :destination, at }) }
-  crashes
 }
 
 pub fn reads_without_a_move(steps: [Step]) -> List<Int> {
