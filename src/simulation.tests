@@ -10,6 +10,32 @@ fn play(input: Str, settings: Settings) -> Outcome {
   outcome_of(parsed.page_count, parsed.steps, settings)
 }
 
+// Drives the clock as `run` does. `watch` gets the state before and after each tick, and its log.
+pub fn drive(
+  page_count: Size,
+  steps: [Step],
+  settings: Settings,
+  start: Tick = 0,
+  watch: fn(Simulation, Simulation, [Event]),
+) -> Outcome {
+  var simulation = Simulation(memory.initial(page_count), steps, settings)
+  var history = List<(Tick, Event)>()
+  simulation.now = start
+  loop {
+    before = copy simulation
+    var log = List<Event>()
+    simulation.run_tick(edit log)
+    watch(before, simulation, log)
+    for event in log { history.push((simulation.now, event)) }
+    simulation.now = simulation.next_tick() else return Outcome { end: simulation, history }
+  }
+}
+
+// Counts the pages and the handovers that are on their way to the destination.
+pub fn count_on_the_way(state: Simulation) -> Int {
+  state.transfers.packets.size + state.handovers.packets.size
+}
+
 test "a demanded page takes one round trip, however many others are waiting" {
   outcome = play("pages 100\nread 99 1", good_link)
   expect outcome.ticks_of(:demanded(99)) == [0]
@@ -237,16 +263,12 @@ test "skipping idle ticks changes nothing" (drawn: SmallMove, crash: (Host, u8)?
   expect outcome.history == history
 }
 
-// Runs one tick, and compares its events with what's seen on the link before and after.
-fn Simulation.check_tick(edit self, move: SmallMove) {
-  before = copy self
-  var log = List<Event>()
-  @run_tick(edit log)
-
-  can_arrive =
-    not move.is_broken_at(@now) and not (move.destination_crash is some(at) and at <= @now)
+// Compares a tick's events with what's on the link before and after it.
+fn check_tick(move: SmallMove, before: Simulation, after: Simulation, log: [Event]) {
+  can_arrive = not move.is_broken_at(after.now)
+    and not (move.destination_crash is some(at) and at <= after.now)
   in_flight = before.transfers.packets.unordered()
-  arrived = in_flight.filter(packet => can_arrive and packet.arrival <= @now)
+  arrived = in_flight.filter(packet => can_arrive and packet.arrival <= after.now)
   for page in 0..small_machine {
     copies = arrived.count(packet => packet.message.page == page)
     installs = if before.destination.machine.pages.has(page) { 0 } else { min(copies, 1) }
@@ -256,47 +278,36 @@ fn Simulation.check_tick(edit self, move: SmallMove) {
 
   // A copy takes its turn on the link even if it's lost.
   sent = log.filter_map(event => if event is :sent(page, _) { page } else { none })
-  launched = @transfers.packets.unordered().filter(packet => not in_flight.has(packet))
+  launched = after.transfers.packets.unordered().filter(packet => not in_flight.has(packet))
   if sent is [page] {
-    expect before.link_free_at <= @now and @link_free_at == @now + move.page_interval
+    expect before.link_free_at <= after.now and after.link_free_at == after.now + move.page_interval
     expect launched.size <= 2 and launched.all(packet => packet.message.page == page)
     if move.loss == 0 { expect not launched.is_empty() }
   } else {
-    expect sent.is_empty() and launched.is_empty() and @link_free_at == before.link_free_at
+    expect sent.is_empty() and launched.is_empty() and after.link_free_at == before.link_free_at
   }
 }
 
 test "the events tell of each copy that's sent or arrives" (drawn: SmallMove) {
   move = drawn.with_only([:crashes])
-  var simulation = Simulation(memory.initial(small_machine), move.steps(), move.settings())
-  loop {
-    simulation.check_tick(move)
-    simulation.now = simulation.next_tick() else break
-  }
+  _ = drive(small_machine, move.steps(), move.settings(), (before, after, log) => {
+    check_tick(move, before, after, log)
+  })
 }
 
 // Runs a move with one outage, and checks its lines in the log against what was on the link.
 fn check_outage(move: SmallMove, outage: Outage) {
-  var simulation = Simulation(memory.initial(small_machine), move.steps(), Settings {
-    ..move.settings(),
-    outages: [outage],
-  })
-
-  loop {
-    on_the_way = simulation.transfers.packets.size + simulation.handovers.packets.size
-    var log = List<Event>()
-    simulation.run_tick(edit log)
-    is_due = simulation.now == outage.start
-      and on_the_way > 0
-      and not simulation.crashed.has(:destination)
+  settings = Settings { ..move.settings(), outages: [outage] }
+  _ = drive(small_machine, move.steps(), settings, (before, after, log) => {
+    is_due = after.now == outage.start
+      and count_on_the_way(before) > 0
+      and not after.crashed.has(:destination)
       and not log.has(:paused)
     expect log.count(event => event is :lost_on_the_way) == if is_due { 1 } else { 0 }
     if is_due {
       expect log.first_where(event => event is not :crashed(_)) == :lost_on_the_way
     }
-
-    simulation.now = simulation.next_tick() else break
-  }
+  })
 }
 
 test "however a move ends, an outage is logged exactly if it loses a page or a handover" (
@@ -330,15 +341,7 @@ test "an outage after the release is logged if it loses a repeated copy" {
 
 // Begins at a late tick, which a real run only reaches after billions of copies.
 fn outcome_from(start: Tick, page_count: Size, steps: [Step], settings: Settings) -> Outcome {
-  var moving = Simulation(memory.initial(page_count), steps, settings)
-  var history = List<(Tick, Event)>()
-  moving.now = start
-  loop {
-    var log = List<Event>()
-    moving.run_tick(edit log)
-    for event in log { history.push((moving.now, event)) }
-    moving.now = moving.next_tick() else return Outcome { end: moving, history }
-  }
+  drive(page_count, steps, settings, start: start, (_, _, _) => {})
 }
 
 test "a move that outlasts a 64-bit clock finishes, and is reported" {
