@@ -6,11 +6,11 @@ import ./test_moves { Extra, Few, SmallMove, SmallStep, small_machine }
 
 const small_trace = "pages 100\nread 99 1\nwrite 50 0 -7\nread 50 0\nread 50 1\n"
 
-fn with_tool(scene: fn()) {
+pub fn with_tool(scene: fn()) {
   scenarios.run(main, autostart: false, files: [("small", small_trace)], scene)
 }
 
-fn printed(lines: Str) -> CommandResult { CommandResult { stdout: "{lines}\n" } }
+pub fn printed(lines: Str) -> CommandResult { CommandResult { stdout: "{lines}\n" } }
 
 test "the report shows stalls and pages sent" with scenarios {
   with_tool(() => {

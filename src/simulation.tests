@@ -1,13 +1,8 @@
 import ./memory { Address }
 import ./recovery
 import ./reports
-import ./test_moves { Few, Outcome, SmallMove, outcome_of, reads_without_a_move, small_machine }
-
-const good_link = Settings { conditions: Conditions { latency: 5 } }
-
-fn play(input: Str, settings: Settings) -> Outcome {
-  parsed = traces.parse(input)
-  outcome_of(parsed.page_count, parsed.steps, settings)
+import ./test_moves {
+  Few, Outcome, SmallMove, broken, crashing, good_link, play, reads_without_a_move, small_machine,
 }
 
 // Drives the clock as `run` does. `watch` gets the state before and after each tick, and its log.
@@ -61,10 +56,6 @@ test "a demand that was overtaken doesn't hold up the page that the machine is w
   expect outcome.ticks_of(:sent(2, :demanded)).first() == 50
 }
 
-fn broken(start: Size, length: Ticks) -> Settings {
-  Settings { ..good_link, outages: [Outage { start, length }] }
-}
-
 test "a demand that's lost in a break is repeated when the connection is back" {
   outcome = play("pages 100\nread 99 1", broken(2, 3))
   expect outcome.ticks_of(:paused) == [2] and outcome.ticks_of(:resumed) == [5]
@@ -88,10 +79,6 @@ test "the machine writes during a break, and the page that's sent again doesn't 
 
 test "a break after the move pauses nothing" {
   expect play("pages 1\ncompute 100", broken(50, 5)).ticks_of(:paused) == []
-}
-
-fn crashing(host: Host, at: Tick, settings: Settings = good_link) -> Settings {
-  Settings { ..settings, crashes: [Crash { host, at }] }
 }
 
 test "after the source crashes, the machine runs on the pages that were sent" {

@@ -1,10 +1,10 @@
-// Generated moves, and a way to run them, for the tests of several modules.
+// Fixed and generated moves, and a way to run them, for the tests of several modules.
 import ./events { Event, Host }
 import ./memory { Address, PageNumber, WordNumber }
 import ./network { Conditions }
 import ./outages { Outage }
 import ./simulation { Crash, Settings, Simulation }
-import ./ticks { Tick }
+import ./ticks { Tick, Ticks }
 import ./traces { Step }
 
 pub data Outcome { end: Simulation, history: List<(Tick, Event)> }
@@ -18,6 +18,11 @@ pub fn outcome_of(page_count: Size, steps: [Step], settings: Settings) -> Outcom
     (tick, event) => history.push((tick, event)),
   )
   Outcome { end, history }
+}
+
+pub fn play(input: Str, settings: Settings) -> Outcome {
+  parsed = traces.parse(input)
+  outcome_of(parsed.page_count, parsed.steps, settings)
 }
 
 pub fn Outcome.ticks_of(self, wanted: Event) -> List<Tick> {
@@ -49,6 +54,16 @@ pub fn Outcome.arrived_count(self, precopy: Int) -> Int {
   held.count(
     page => @end.destination.machine.pages.versions.of(page) == (last_writes.get(page) else 0)
   )
+}
+
+pub const good_link = Settings { conditions: Conditions { latency: 5 } }
+
+pub fn broken(start: Size, length: Ticks) -> Settings {
+  Settings { ..good_link, outages: [Outage { start, length }] }
+}
+
+pub fn crashing(host: Host, at: Tick, settings: Settings = good_link) -> Settings {
+  Settings { ..settings, crashes: [Crash { host, at }] }
 }
 
 // Generated moves use few pages, so that steps often meet on the same word.
