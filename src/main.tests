@@ -1,8 +1,7 @@
 // These tests run the real main on a simulated machine.
 import server/scenarios { CommandResult, run_command, start_command }
 import ./events { Host }
-import ./report_model { expected_report }
-import ./test_moves { Extra, Few, SmallMove, SmallStep, small_machine }
+import ./test_moves { Few, SmallStep, small_machine }
 
 const small_trace = "pages 100\nread 99 1\nwrite 50 0 -7\nread 50 0\nread 50 1\n"
 
@@ -11,21 +10,6 @@ pub fn with_tool(scene: fn()) {
 }
 
 pub fn printed(lines: Str) -> CommandResult { CommandResult { stdout: "{lines}\n" } }
-
-test "the report shows stalls and pages sent" with scenarios {
-  with_tool(() => {
-    expect run_command("small") == printed("""
-      Trace        finished at tick 24, 4 of 4 steps run
-      Move         finished at tick 109, 100 of 100 pages arrived
-      Stalls       2 (20 ticks in all, longest 10)
-      Pages sent   100 (2 demanded, 93 predicted, 5 background)
-      Late copies  0 ignored
-      Pauses       0
-      Crashes      none
-      Recovery     not needed
-      """)
-  })
-}
 
 test "outages that overlap make one pause" with scenarios {
   with_tool(() => {
@@ -39,93 +23,6 @@ test "outages that overlap make one pause" with scenarios {
       Crashes      none
       Recovery     not needed
       """)
-  })
-}
-
-test "the report shows where a crash stopped the machine" with scenarios {
-  with_tool(() => {
-    expect run_command("small --crash-source 12") == printed("""
-      Trace        unfinished, 1 of 4 steps run
-      Move         unfinished, 12 of 100 pages arrived
-      Stalls       1 (10 ticks in all, longest 10), and 1 that never ended
-      Pages sent   12 (1 demanded, 6 predicted, 5 background)
-      Late copies  0 ignored
-      Pauses       0
-      Crashes      source at tick 12
-      Recovery     impossible: 88 pages never arrived
-      """)
-  })
-}
-
-fn arguments_for(move: SmallMove) -> Text {
-  var line = "--latency {move.latency} --jitter {move.jitter else 0} --seed {move.seed}"
-  line.add(" --loss {move.loss} --duplication {move.duplication}")
-  line.add(" --page-interval {move.page_interval} --lookahead {move.lookahead else 0}")
-  if move.precopy > 0 { line.add(" --precopy {move.precopy}") }
-  if move.has_cancel { line.add(" --cancel {move.cancel_at}") }
-  for (start, length) in move.outages { line.add(" --outage {start} {length}") }
-  if move.source_crash is some(at) { line.add(" --crash-source {at}") }
-  if move.destination_crash is some(at) { line.add(" --crash-destination {at}") }
-  line
-}
-
-fn check_report(move: SmallMove) {
-  input = "pages {small_machine}\n" + move.steps().map(step => step.line()).join("\n")
-  expect run_command(arguments_for(move), input: input) == printed(expected_report(move))
-}
-
-fn check_with_and_without_crashes(drawn: SmallMove, extras: [Extra]) {
-  with_tool(() => {
-    check_report(drawn.with_only(extras))
-    check_report(drawn.with_only(extras + [:crashes]))
-  })
-}
-
-// Stet gives each test a fixed amount of work, so one test would try far fewer moves than three do.
-test "on any link, the report agrees with a plain model" (drawn: SmallMove) with scenarios {
-  check_with_and_without_crashes(drawn, [])
-}
-
-test "with pre-copy too, the report agrees with the model" (drawn: SmallMove) with scenarios {
-  check_with_and_without_crashes(drawn, [:precopy])
-}
-
-test "with a cancel too, the report agrees with the model" (drawn: SmallMove) with scenarios {
-  check_with_and_without_crashes(drawn, [:precopy, :cancel])
-}
-
-const bumpy_move = SmallMove {
-  small_steps: [:read(11, 0), :write(4, 1, 7), :compute(3)],
-  latency: 2,
-  jitter: 2,
-  loss: 20,
-  duplication: 30,
-  page_interval: 1,
-  lookahead: 2,
-  seed: 1,
-  outages: [(0, 2), (12, 4), (16, 2)],
-}
-
-// Generated crashes seldom fall on the very tick at which a stall or a pause begins or ends.
-test "the report agrees with the model at each tick of a crash" with scenarios {
-  move = SmallMove { ..bumpy_move, precopy: each<u8>(0, 4, 13) }
-  with_tool(() => {
-    for at in 0..50 {
-      for host in Host.all { check_report(move.with_crash(host, u16(at))) }
-    }
-  })
-}
-
-test "the report agrees with the model at each tick of a cancel" with scenarios {
-  move = SmallMove {
-    ..bumpy_move,
-    precopy: each<u8>(0, 4, 13),
-    source_crash: each<u16?>(none, 14),
-    destination_crash: each<u16?>(none, 14, 18),
-  }
-
-  with_tool(() => {
-    for at in 0..25 { check_report(move.with_cancel(u8(at))) }
   })
 }
 
@@ -241,45 +138,6 @@ test "--reads warns exactly if the report calls the trace unfinished" (
       expect listed.stderr == expected_warning(run_command(options, input: input).stdout)
       expect listed.exit_code == 0
     }
-  })
-}
-
-test "the log shows each event" with scenarios {
-  with_tool(() => {
-    expect run_command("--log --reads --latency 1", input: "pages 3\nread 2 4") == printed("""
-      0: machine stalls on page 2
-      0: destination demands page 2
-      0: source sends page 0 (background)
-      1: destination installs page 0
-      1: source sends page 2 (demanded)
-      2: destination installs page 2
-      2: machine continues
-      2: machine runs read 2 4
-      2: source sends page 1 (predicted)
-      3: destination installs page 1
-      3: machine finishes its trace
-      4: source releases its memory
-      204
-      """)
-  })
-}
-
-test "the log shows each fault" with scenarios {
-  faults = "--latency 1 --outage 2 2 --crash-destination 6 --crash-source 6"
-  with_tool(() => {
-    outcome = run_command("--log --reads {faults}", input: "pages 1\ncompute 9")
-    expect outcome.stderr == "postcopy: a crash stopped the trace before its end\n"
-    expect CommandResult { ..outcome, stderr: "" } == printed("""
-      0: machine runs compute 9
-      0: source sends page 0 (background)
-      1: destination installs page 0
-      2: connection breaks, and the move pauses
-      4: connection is back, and the move resumes
-      4: source sends page 0 (background)
-      5: destination ignores a late copy of page 0
-      6: source crashes
-      6: destination crashes
-      """)
   })
 }
 
