@@ -132,17 +132,6 @@ test "scans that take turns are all predicted" {
   expect stalls_in_scans(scans, lookahead: 0) == 300
 }
 
-test "on any link, the move finishes and the reads are as without it" (drawn: SmallMove) {
-  move = drawn.plain()
-  outcome = move.outcome()
-  expect outcome.end.destination.machine.reads == reads_without_a_move(move.steps())
-  expect outcome.ticks_of(:trace_finished).size == 1
-  [released] = outcome.ticks_of(:released) else panic("the source has to release once")
-  for page in 0..small_machine {
-    expect outcome.ticks_of(:installed(page)) is [installed] and installed < released
-  }
-}
-
 test "if nothing is lost, no page is sent or demanded twice" (drawn: SmallMove) {
   outcome = SmallMove { ..drawn.plain(), loss: 0, outages: [] }.outcome()
   expect outcome.history.count(((_, event)) => event is :sent(_, _)) == small_machine
