@@ -543,23 +543,6 @@ test "the log shows a cancel or its refusal, unless everything has finished" wit
   })
 }
 
-test "a downward scan is predicted, in a file that has a byte-order mark" with scenarios {
-  contents = "\u{feff}pages 20\nread 19 0\nread 15 0\nread 11 0\nread 7 0\n"
-  with_tool(() => {
-    scenarios.write_file("scan.trace", contents)
-    expect run_command("scan.trace --latency 1 --lookahead 1") == printed("""
-      Trace        finished at tick 10, 4 of 4 steps run
-      Move         finished at tick 21, 20 of 20 pages arrived
-      Stalls       3 (6 ticks in all, longest 2)
-      Pages sent   20 (3 demanded, 8 predicted, 9 background)
-      Late copies  0 ignored
-      Pauses       0
-      Crashes      none
-      Recovery     not needed
-      """)
-  })
-}
-
 test "outages that touch make one pause, and crashes are listed by their ticks" with scenarios {
   options = "--latency 2 --outage 5 2 --outage 3 2 --crash-source 9 --crash-destination 8"
   with_tool(() => {

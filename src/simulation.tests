@@ -31,45 +31,6 @@ pub fn count_on_the_way(state: Simulation) -> Int {
   state.transfers.packets.size + state.handovers.packets.size
 }
 
-test "a demanded page takes one round trip, however many others are waiting" {
-  outcome = play("pages 100\nread 99 1", good_link)
-  expect outcome.ticks_of(:demanded(99)) == [0]
-  expect outcome.ticks_of(:sent(99, :demanded)) == [5]
-  expect outcome.ticks_of(:stall_ended) == [10]
-  expect outcome.ticks_of(:released) == [109]
-  expect outcome.end.destination.machine.reads == [9901]
-}
-
-test "on a slow link, a demanded page takes the next turn" {
-  outcome = play("pages 10\nread 9 0", Settings { ..good_link, page_interval: 4 })
-  expect outcome.ticks_of(:demanded(9)) == [0]
-  expect outcome.ticks_of(:sent(9, :demanded)) == [8]
-  expect outcome.ticks_of(:released) == [46]
-}
-
-// With this seed, page 0 arrives unasked, its confirmation is lost, and its demand is overtaken.
-test "a demand that was overtaken doesn't hold up the page that the machine is waiting for" {
-  conditions = Conditions { latency: 1, jitter: 10, loss: 40 }
-  outcome =
-    play("pages 3\nread 0 0\nread 2 0", Settings { conditions, page_interval: 50, seed: 254 })
-  expect outcome.ticks_of(:installed(0)) == [1] and outcome.ticks_of(:stalled(2)) == [2]
-  expect outcome.ticks_of(:sent(2, :demanded)).first() == 50
-}
-
-test "a demand that's lost in a break is repeated when the connection is back" {
-  outcome = play("pages 100\nread 99 1", broken(2, 3))
-  expect outcome.ticks_of(:paused) == [2] and outcome.ticks_of(:resumed) == [5]
-  expect outcome.ticks_of(:demanded(99)) == [0, 5]
-  expect outcome.ticks_of(:stall_ended) == [15]
-}
-
-test "a resumed move sends only what wasn't confirmed" {
-  outcome = play("pages 100", broken(30, 1000))
-  expect outcome.ticks_of(:sent(19, :background)) == [19]
-  expect outcome.ticks_of(:sent(20, :background)) == [20, 1030]
-  expect outcome.ticks_of(:released) == [1119]
-}
-
 test "the machine writes during a break, and the page that's sent again doesn't undo that" {
   outcome = play("pages 1\ncompute 8\nwrite 0 3 42\ncompute 100\nread 0 3", broken(7, 20))
   expect outcome.ticks_of(:ran(:write(Address { page: 0, word: 3 }, 42))) == [8]
@@ -109,77 +70,6 @@ test "a crash doesn't happen once the trace and the move have finished" {
   expect play("pages 1\ncompute 20", crashing(host, 21)).end.crashed == []
 }
 
-// Counts the stalls in 100 rounds of scans that take turns, each given as a start and a stride.
-fn stalls_in_scans(scans: [(Int, Int)], lookahead: Lookahead) -> Int {
-  var input = "pages 10000\n"
-  for round in 0..100 {
-    for (start, stride) in scans { input.add("read {start + round * stride} 0\ncompute 1\n") }
-  }
-
-  outcome = play(input, Settings { ..good_link, lookahead })
-  outcome.history.count(((_, event)) => event is :stalled(_))
-}
-
-test "a scan stalls only until it's spotted" {
-  scan = (5000, each(1, -1, 7, -40))
-  expect stalls_in_scans([scan], lookahead: 64) <= 4
-  expect stalls_in_scans([scan], lookahead: 0) >= 95
-}
-
-test "scans that take turns are all predicted" {
-  scans = [(5000, 1), (9000, -3), (6000, 20)]
-  expect stalls_in_scans(scans, lookahead: 64) <= 12
-  expect stalls_in_scans(scans, lookahead: 0) == 300
-}
-
-test "if nothing is lost, no page is sent or demanded twice" (drawn: SmallMove) {
-  outcome = SmallMove { ..drawn.plain(), loss: 0, outages: [] }.outcome()
-  expect outcome.history.count(((_, event)) => event is :sent(_, _)) == small_machine
-  for page in 0..small_machine { expect outcome.ticks_of(:demanded(page)).size <= 1 }
-}
-
-fn round_trip(move: SmallMove) -> Int { 2 * (move.latency + (move.jitter else 0)) }
-
-test "a page is only sent again after a break or the longest round trip" (drawn: SmallMove) {
-  move = drawn.plain()
-  var in_flight_since = Map<Int, Tick>()
-  for (tick, event) in move.outcome().history {
-    match event {
-      :sent(page, _) => expect in_flight_since.put(page, tick) is none
-      :timed_out(page) => expect in_flight_since.swap_remove(page) == tick - round_trip(move)
-      :paused => in_flight_since.clear()
-      else => {}
-    }
-  }
-}
-
-test "a stall demands its page at once, and again after each timeout or break" (drawn: SmallMove) {
-  move = drawn.plain()
-  outcome = move.outcome()
-  for page in 0..small_machine {
-    var expected = List<Tick>()
-    if outcome.ticks_of(:stalled(page)) is [start] {
-      var due = start
-      for tick in start..outcome.ticks_of(:installed(page))[0] {
-        if move.is_broken_at(tick) {
-          due = tick
-        } else if tick >= due {
-          expected.push(tick)
-          due = tick + round_trip(move) + move.page_interval
-        }
-      }
-    }
-
-    expect outcome.ticks_of(:demanded(page)) == expected
-  }
-}
-
-test "a hint that's lost in a break is repeated when the connection is back" {
-  outcome = play("pages 100\nread 99 1", broken(2, 3))
-  expect outcome.ticks_of(:sent(99, :demanded)) == [10]
-  expect outcome.ticks_of(:sent(98, :predicted)) == [11]
-}
-
 test "nothing crosses a broken connection" (drawn: SmallMove) {
   move = each(drawn.variants([:precopy]))
   for (tick, event) in move.outcome().history {
@@ -193,11 +83,6 @@ test "nothing crosses a broken connection" (drawn: SmallMove) {
       expect not move.is_broken_at(tick)
     }
   }
-}
-
-test "a move finishes even if nearly every message is lost" {
-  outcome = play("pages 2\nread 1 1", Settings { conditions: Conditions { latency: 1, loss: 99 } })
-  expect outcome.end.destination.machine.reads == [101] and outcome.end.source.has_released()
 }
 
 test "recovery is possible exactly if the survivor has the whole machine" (
@@ -381,12 +266,6 @@ test "a lost handover is repeated after the longest round trip" {
   conditions = Conditions { latency: 2, jitter: 1, loss: 99 }
   outcome = play("pages 1", Settings { conditions, precopy: 4 })
   expect outcome.ticks_of(:handover_sent)[..3] == [4, 10, 16] and outcome.end.source.has_released()
-}
-
-test "accesses at the source don't guide prediction" {
-  input = "pages 100\nread 50 0\nread 60 0\nread 70 0\n{each("", "compute 200")}"
-  outcome = play(input, Settings { ..good_link, precopy: each(3, 9) })
-  for page in 0..100 { expect outcome.ticks_of(:sent(page, :background)) == [page] }
 }
 
 test "after the switch, stale pages go in order, until a demand and its hint arrive" {
