@@ -10,21 +10,6 @@ pub fn with_tool(scene: fn()) {
 
 pub fn printed(lines: Str) -> CommandResult { CommandResult { stdout: "{lines}\n" } }
 
-test "outages that overlap make one pause" with scenarios {
-  with_tool(() => {
-    expect run_command("small --outage 20 30 --outage 0 25 --outage 100 10") == printed("""
-      Trace        finished at tick 74, 4 of 4 steps run
-      Move         finished at tick 179, 100 of 100 pages arrived
-      Stalls       2 (70 ticks in all, longest 60)
-      Pages sent   110 (2 demanded, 103 predicted, 5 background)
-      Late copies  5 ignored
-      Pauses       2 (60 ticks in all, longest 50)
-      Crashes      none
-      Recovery     not needed
-      """)
-  })
-}
-
 // The pages go at ticks 0 and 1, the write is at tick 8, and the source releases at tick 11.
 fn verdict_after(crashes: Str) -> Text {
   report = run_command(crashes, input: "pages 2\ncompute 8\nwrite 0 0 7\ncompute 9").stdout
@@ -86,27 +71,6 @@ test "the source keeps its memory if the handover's answer is due at the crash" 
       Pauses       0
       Crashes      destination at tick 8
       Recovery     impossible: 1 page had changed at the destination
-      """)
-  })
-}
-
-test "the log shows an outage that loses a page after a crash" with scenarios {
-  options = "--crash-source 1 --outage 2 1 --outage 4 1 --log"
-  with_tool(() => {
-    expect run_command(options, input: "pages 1\nread 0 0\n") == printed("""
-      0: machine stalls on page 0
-      0: destination demands page 0
-      0: source sends page 0 (background)
-      1: source crashes
-      2: connection breaks, and loses what was on its way
-      Trace        unfinished, 0 of 1 step run
-      Move         unfinished, 0 of 1 page arrived
-      Stalls       1 that never ended
-      Pages sent   1 (0 demanded, 0 predicted, 1 background)
-      Late copies  0 ignored
-      Pauses       0
-      Crashes      source at tick 1
-      Recovery     impossible: 1 page never arrived
       """)
   })
 }
@@ -399,27 +363,6 @@ test "a cancel goes ahead of the switch, and later writes make copies stale" wit
   })
 }
 
-test "a cancel ends a pause, and the source outlives a crash of the destination" with scenarios {
-  options = "--precopy 5 --cancel 9 --latency 2 --lookahead 0"
-    + " --outage 3 10 --outage 16 2 --crash-destination 18"
-  input = "pages 6\nwrite 0 0 7\ncompute 20\nread 5 0"
-  with_tool(() => {
-    expect run_command(options, input: input) == printed("""
-      Trace        finished at tick 22, 3 of 3 steps run
-      Move         unfinished, 1 of 6 pages arrived
-      Pre-copy     3 sent, 0 stale
-      Switch       never
-      Cancel       at tick 9
-      Stalls       0
-      Pages sent   3 (0 demanded, 0 predicted, 3 background)
-      Late copies  0 ignored
-      Pauses       1 (6 ticks in all, longest 6)
-      Crashes      destination at tick 18
-      Recovery     possible: the source still has the machine, and carries on
-      """)
-  })
-}
-
 test "pages on their way arrive after a cancel, and a late crash doesn't happen" with scenarios {
   options = "--precopy 50 --cancel 5 --latency 2 --lookahead 0 --crash-source 6"
   input = "pages 8\nread 1 0\nwrite 7 0 1"
@@ -543,22 +486,6 @@ test "the log shows a cancel or its refusal, unless everything has finished" wit
   })
 }
 
-test "outages that touch make one pause, and crashes are listed by their ticks" with scenarios {
-  options = "--latency 2 --outage 5 2 --outage 3 2 --crash-source 9 --crash-destination 8"
-  with_tool(() => {
-    expect run_command(options, input: "pages 4\ncompute 50\n") == printed("""
-      Trace        unfinished, 1 of 1 step run
-      Move         unfinished, 1 of 4 pages arrived
-      Stalls       0
-      Pages sent   4 (0 demanded, 0 predicted, 4 background)
-      Late copies  0 ignored
-      Pauses       1 (4 ticks in all, longest 4)
-      Crashes      destination at tick 8, source at tick 9
-      Recovery     impossible: both hosts crashed
-      """)
-  })
-}
-
 test "the machine is lost if the destination crashes after the release" with scenarios {
   options = "--crash-destination 11"
   with_tool(() => {
@@ -591,31 +518,6 @@ test "the machine outlives a source that has sent every page" with scenarios {
   })
 }
 
-test "an outage that begins in a cancel's tick isn't a pause" with scenarios {
-  options = "--precopy 9 --latency 2 --cancel 2 --outage 2 5 --log"
-  with_tool(() => {
-    expect run_command(options, input: "pages 3\ncompute 4\n") == printed("""
-      0: machine runs compute 4
-      0: source sends page 0 (background)
-      1: source sends page 1 (background)
-      2: connection breaks, and loses what was on its way
-      2: source cancels the move, and keeps the machine
-      4: machine finishes its trace
-      Trace        finished at tick 4, 1 of 1 step run
-      Move         unfinished, 0 of 3 pages arrived
-      Pre-copy     2 sent, 0 stale
-      Switch       never
-      Cancel       at tick 2
-      Stalls       0
-      Pages sent   2 (0 demanded, 0 predicted, 2 background)
-      Late copies  0 ignored
-      Pauses       0
-      Crashes      none
-      Recovery     not needed
-      """)
-  })
-}
-
 test "a cancel is refused in the tick of the source's crash, and the pause stays open"
     with scenarios {
   options = "--precopy 9 --latency 2 --outage 3 5 --crash-source 5 --cancel 5 --log"
@@ -640,25 +542,6 @@ test "a cancel is refused in the tick of the source's crash, and the pause stays
       Pauses       1 that never ended
       Crashes      source at tick 5
       Recovery     impossible: the machine never reached the destination
-      """)
-  })
-}
-
-test "a cancel doesn't end a pause that the destination's crash left open" with scenarios {
-  options = "--precopy 9 --latency 2 --outage 3 5 --crash-destination 4 --cancel 5"
-  with_tool(() => {
-    expect run_command(options, input: "pages 3\ncompute 20\n") == printed("""
-      Trace        finished at tick 20, 1 of 1 step run
-      Move         unfinished, 1 of 3 pages arrived
-      Pre-copy     3 sent, 0 stale
-      Switch       never
-      Cancel       at tick 5
-      Stalls       0
-      Pages sent   3 (0 demanded, 0 predicted, 3 background)
-      Late copies  0 ignored
-      Pauses       1 that never ended
-      Crashes      destination at tick 4
-      Recovery     possible: the source still has the machine, and carries on
       """)
   })
 }

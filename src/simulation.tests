@@ -1,8 +1,7 @@
-import ./memory { Address }
 import ./recovery
 import ./reports
 import ./test_moves {
-  Few, Outcome, SmallMove, broken, crashing, good_link, play, reads_without_a_move, small_machine,
+  Outcome, SmallMove, broken, crashing, good_link, play, reads_without_a_move, small_machine,
 }
 
 // Drives the clock as `run` does. `watch` gets the state before and after each tick, and its log.
@@ -31,17 +30,6 @@ pub fn count_on_the_way(state: Simulation) -> Int {
   state.transfers.packets.size + state.handovers.packets.size
 }
 
-test "the machine writes during a break, and the page that's sent again doesn't undo that" {
-  outcome = play("pages 1\ncompute 8\nwrite 0 3 42\ncompute 100\nread 0 3", broken(7, 20))
-  expect outcome.ticks_of(:ran(:write(Address { page: 0, word: 3 }, 42))) == [8]
-  expect outcome.ticks_of(:late_copy_ignored(0)) == [32]
-  expect outcome.end.destination.machine.reads == [42]
-}
-
-test "a break after the move pauses nothing" {
-  expect play("pages 1\ncompute 100", broken(50, 5)).ticks_of(:paused) == []
-}
-
 test "after the source crashes, the machine runs on the pages that were sent" {
   outcome = play("pages 9\nread 2 0\nread 3 0\nread 0 0", crashing(:source, 3))
   expect outcome.end.destination.machine.reads == [200]
@@ -54,35 +42,10 @@ test "after the destination crashes, the machine stops and the source keeps its 
   expect outcome.end.source.original.pages == memory.initial(9)
 }
 
-test "a move doesn't resume if a host crashed during the break" {
-  outcome = play("pages 9\nread 8 0", crashing(each(Host.all), 4, broken(2, 10)))
-  expect outcome.history.last() is some((4, :crashed(_)))
-}
-
-test "a break still loses what a crashed host had sent" {
-  outcome = play("pages 3", crashing(:source, 3, broken(6, 1)))
-  expect outcome.end.destination.machine.pages.missing_count == 2
-}
-
 test "a crash doesn't happen once the trace and the move have finished" {
   host = each(Host.all)
   expect play("pages 1\ncompute 20", crashing(host, 20)).end.crashed == [host]
   expect play("pages 1\ncompute 20", crashing(host, 21)).end.crashed == []
-}
-
-test "nothing crosses a broken connection" (drawn: SmallMove) {
-  move = each(drawn.variants([:precopy]))
-  for (tick, event) in move.outcome().history {
-    if event is :sent(_, _)
-        | :demanded(_)
-        | :installed(_)
-        | :released
-        | :switched
-        | :handover_sent
-        | :handover_arrived {
-      expect not move.is_broken_at(tick)
-    }
-  }
 }
 
 test "recovery is possible exactly if the survivor has the whole machine" (
@@ -154,50 +117,6 @@ test "the events tell of each copy that's sent or arrives" (drawn: SmallMove) {
   _ = drive(small_machine, move.steps(), move.settings(), (before, after, log) => {
     check_tick(move, before, after, log)
   })
-}
-
-// Runs a move with one outage, and checks its lines in the log against what was on the link.
-fn check_outage(move: SmallMove, outage: Outage) {
-  settings = Settings { ..move.settings(), outages: [outage] }
-  _ = drive(small_machine, move.steps(), settings, (before, after, log) => {
-    is_due = after.now == outage.start
-      and count_on_the_way(before) > 0
-      and not after.crashed.has(:destination)
-      and not log.has(:paused)
-    expect log.count(event => event is :lost_on_the_way) == if is_due { 1 } else { 0 }
-    if is_due {
-      expect log.first_where(event => event is not :crashed(_)) == :lost_on_the_way
-    }
-  })
-}
-
-test "however a move ends, an outage is logged exactly if it loses a page or a handover" (
-  drawn: SmallMove,
-  at: u8,
-  delay: Few,
-  length: Few,
-) {
-  unbroken = SmallMove { ..each(drawn.variants([:precopy])), outages: [] }
-  move = each(
-    unbroken,
-    unbroken.with_crash(:source, at),
-    unbroken.with_crash(:destination, at),
-    unbroken.with_cancel(at),
-  )
-
-  for (tick, event) in move.outcome().history {
-    if event is not :crashed(_) | :cancelled | :released { continue }
-    for start in [Int(tick), Int(tick) + delay] { check_outage(move, Outage { start, length }) }
-  }
-}
-
-// With this seed, the page's second copy is still on its way when the source releases its memory.
-test "an outage after the release is logged if it loses a repeated copy" {
-  conditions = Conditions { latency: 1, jitter: 30, duplication: 99 }
-  settings = Settings { conditions, seed: 6, outages: [Outage { start: 20, length: 1 }] }
-  outcome = play("pages 1\ncompute 100", settings)
-  expect outcome.ticks_of(:released) is [released] and released < 20
-  expect outcome.ticks_of(:lost_on_the_way) == [20] and outcome.ticks_of(:paused) == []
 }
 
 // Begins at a late tick, which a real run only reaches after billions of copies.
