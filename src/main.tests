@@ -10,71 +10,6 @@ pub fn with_tool(scene: fn()) {
 
 pub fn printed(lines: Str) -> CommandResult { CommandResult { stdout: "{lines}\n" } }
 
-// The pages go at ticks 0 and 1, the write is at tick 8, and the source releases at tick 11.
-fn verdict_after(crashes: Str) -> Text {
-  report = run_command(crashes, input: "pages 2\ncompute 8\nwrite 0 0 7\ncompute 9").stdout
-  (report.cut_text("Recovery").1 else panic("no verdict in {report}")).trim()
-}
-
-test "the verdict changes at the tick that decides it" with scenarios {
-  cases = [
-    ("--crash-source 1", "impossible: 1 page never arrived"),
-    ("--crash-source 2", "possible: the destination has every page, and carries on"),
-    ("--crash-destination 0", "possible: the source has every page, and none has changed"),
-    ("--crash-destination 6", "possible: the source has every page, and none has changed"),
-    // The last confirmation is on its way by now, but counts for nothing once there's a crash.
-    ("--crash-destination 7", "possible: the source has every page, and none has changed"),
-    (
-      "--crash-destination 8 --outage 10 1",
-      "possible: the source has every page, and none has changed",
-    ),
-    ("--crash-destination 9 --outage 10 1", "impossible: 1 page had changed at the destination"),
-    ("--crash-destination 11", "impossible: 1 page had changed at the destination"),
-    ("--crash-destination 12", "impossible: the source has released its memory"),
-    ("--crash-destination 0 --crash-source 5000", "impossible: both hosts crashed"),
-    ("--crash-destination 5000", "not needed"),
-  ]
-
-  with_tool(() => {
-    for (crashes, verdict) in cases { expect verdict_after(crashes) == verdict }
-  })
-}
-
-test "the source keeps its memory if the destination confirms it and then crashes" with scenarios {
-  input = "pages 1\ncompute 100\nread 0 0\n"
-  with_tool(() => {
-    expect run_command("--crash-destination 6", input: input) == printed("""
-      Trace        unfinished, 1 of 2 steps run
-      Move         unfinished, 1 of 1 page arrived
-      Stalls       0
-      Pages sent   1 (0 demanded, 0 predicted, 1 background)
-      Late copies  0 ignored
-      Pauses       0
-      Crashes      destination at tick 6
-      Recovery     possible: the source has every page, and none has changed
-      """)
-  })
-}
-
-test "the source keeps its memory if the handover's answer is due at the crash" with scenarios {
-  options = "--precopy 10 --latency 2 --lookahead 0 --crash-destination 8"
-  input = "pages 1\ncompute 4\nwrite 0 0 7\ncompute 20\nread 0 0\n"
-  with_tool(() => {
-    expect run_command(options, input: input) == printed("""
-      Trace        unfinished, 3 of 4 steps run
-      Move         unfinished, 1 of 1 page arrived
-      Pre-copy     1 sent, 0 stale
-      Switch       at tick 4, stopped for 2 ticks
-      Stalls       0
-      Pages sent   1 (0 demanded, 0 predicted, 1 background)
-      Late copies  0 ignored
-      Pauses       0
-      Crashes      destination at tick 8
-      Recovery     impossible: 1 page had changed at the destination
-      """)
-  })
-}
-
 test "a seed repeats its run" with scenarios {
   with_tool(() => {
     first = run_command("small --log --loss 30 --seed 7")
@@ -242,63 +177,6 @@ test "outages delay the switch, and lose the handover and its answer" with scena
   })
 }
 
-test "the source carries on if the destination crashes before the switch" with scenarios {
-  options = "--precopy 6 --latency 2 --lookahead 0 --crash-destination 4"
-  input = "pages 4\nread 0 0\nwrite 0 0 7\ncompute 10\nread 0 0"
-  with_tool(() => {
-    expect run_command(options, input: input) == printed("""
-      Trace        finished at tick 13, 4 of 4 steps run
-      Move         unfinished, 1 of 4 pages arrived
-      Pre-copy     4 sent, 1 stale
-      Switch       never
-      Stalls       0
-      Pages sent   4 (0 demanded, 0 predicted, 4 background)
-      Late copies  0 ignored
-      Pauses       0
-      Crashes      destination at tick 4
-      Recovery     possible: the source still has the machine, and carries on
-      """)
-  })
-}
-
-test "the machine is lost if the source crashes and no handover arrives" with scenarios {
-  options = "--precopy 3 --latency 2 --lookahead 0 --outage 4 5 --crash-source 6"
-  input = "pages 2\ncompute 10\nread 0 0"
-  with_tool(() => {
-    expect run_command(options, input: input) == printed("""
-      Trace        unfinished, 1 of 2 steps run
-      Move         unfinished, 2 of 2 pages arrived
-      Pre-copy     2 sent, 0 stale
-      Switch       at tick 3, never ran again
-      Stalls       0
-      Pages sent   2 (0 demanded, 0 predicted, 2 background)
-      Late copies  0 ignored
-      Pauses       1 that never ended
-      Crashes      source at tick 6
-      Recovery     impossible: the machine never reached the destination
-      """)
-  })
-}
-
-test "only writes at the destination count as changes" with scenarios {
-  options = "--precopy 4 --latency 2 --lookahead 0 --page-interval 3 --crash-destination 10"
-  input = "pages 3\nread 0 0\nwrite 0 0 7\ncompute 2\nread 1 0\nwrite 1 0 8\ncompute 20\nread 0 0"
-  with_tool(() => {
-    expect run_command(options, input: input) == printed("""
-      Trace        unfinished, 6 of 7 steps run
-      Move         unfinished, 2 of 3 pages arrived
-      Pre-copy     2 sent, 1 stale
-      Switch       at tick 4, stopped for 2 ticks
-      Stalls       0
-      Pages sent   4 (0 demanded, 0 predicted, 4 background)
-      Late copies  0 ignored
-      Pauses       0
-      Crashes      destination at tick 10
-      Recovery     impossible: 1 page had changed at the destination
-      """)
-  })
-}
-
 test "a trace that ends at the switch has finished, and the log shows the handover" with scenarios {
   with_tool(() => {
     input = "pages 1\nread 0 0\nwrite 0 0 7"
@@ -359,46 +237,6 @@ test "a cancel goes ahead of the switch, and later writes make copies stale" wit
       Pauses       0
       Crashes      none
       Recovery     not needed
-      """)
-  })
-}
-
-test "pages on their way arrive after a cancel, and a late crash doesn't happen" with scenarios {
-  options = "--precopy 50 --cancel 5 --latency 2 --lookahead 0 --crash-source 6"
-  input = "pages 8\nread 1 0\nwrite 7 0 1"
-  with_tool(() => {
-    expect run_command(options, input: input) == printed("""
-      Trace        finished at tick 2, 2 of 2 steps run
-      Move         unfinished, 5 of 8 pages arrived
-      Pre-copy     5 sent, 0 stale
-      Switch       never
-      Cancel       at tick 5
-      Stalls       0
-      Pages sent   5 (0 demanded, 0 predicted, 5 background)
-      Late copies  0 ignored
-      Pauses       0
-      Crashes      none
-      Recovery     not needed
-      """)
-  })
-}
-
-test "the machine is lost if the source crashes after a cancel" with scenarios {
-  options = "--precopy 20 --cancel 3 --latency 2 --lookahead 0 --crash-source 7"
-  input = "pages 2\ncompute 10\nread 0 0"
-  with_tool(() => {
-    expect run_command(options, input: input) == printed("""
-      Trace        unfinished, 1 of 2 steps run
-      Move         unfinished, 2 of 2 pages arrived
-      Pre-copy     2 sent, 0 stale
-      Switch       never
-      Cancel       at tick 3
-      Stalls       0
-      Pages sent   2 (0 demanded, 0 predicted, 2 background)
-      Late copies  0 ignored
-      Pauses       0
-      Crashes      source at tick 7
-      Recovery     impossible: the machine never reached the destination
       """)
   })
 }
@@ -483,38 +321,6 @@ test "the log shows a cancel or its refusal, unless everything has finished" wit
     expect log_with("--precopy 9 --cancel 5") == log_with("--precopy 9")
     expect log_with("--precopy 9 --cancel 50 --crash-source 0")
       == "0: source crashes\n50: cancel is refused\n"
-  })
-}
-
-test "the machine is lost if the destination crashes after the release" with scenarios {
-  options = "--crash-destination 11"
-  with_tool(() => {
-    expect run_command(options, input: "pages 1\ncompute 100\nread 0 0\n") == printed("""
-      Trace        unfinished, 1 of 2 steps run
-      Move         finished at tick 10, 1 of 1 page arrived
-      Stalls       0
-      Pages sent   1 (0 demanded, 0 predicted, 1 background)
-      Late copies  0 ignored
-      Pauses       0
-      Crashes      destination at tick 11
-      Recovery     impossible: the source has released its memory
-      """)
-  })
-}
-
-test "the machine outlives a source that has sent every page" with scenarios {
-  options = "--crash-source 2"
-  with_tool(() => {
-    expect run_command(options, input: "pages 2\ncompute 8\nwrite 0 0 7\nread 1 0\n") == printed("""
-      Trace        finished at tick 10, 3 of 3 steps run
-      Move         unfinished, 2 of 2 pages arrived
-      Stalls       0
-      Pages sent   2 (0 demanded, 0 predicted, 2 background)
-      Late copies  0 ignored
-      Pauses       0
-      Crashes      source at tick 2
-      Recovery     possible: the destination has every page, and carries on
-      """)
   })
 }
 

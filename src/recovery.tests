@@ -1,8 +1,11 @@
+// The verdict on recovery: comparisons with the events first, and then the tool's reports.
+import server/scenarios { run_command }
 import ./events { Event }
+import ./main { printed, with_tool }
 import ./network { Conditions }
 import ./outages { Outage }
 import ./simulation { Crash, Settings }
-import ./test_moves { Outcome, SmallMove, outcome_of, small_machine }
+import ./test_moves { Outcome, SmallMove, outcome_of, reads_without_a_move, small_machine }
 import ./ticks { Tick }
 import ./traces
 
@@ -88,4 +91,166 @@ test "each pair of crash ticks in a short move gets its verdict" {
   expect verdicts.has(:impossible(:changed(1))) and verdicts.has(:impossible(:changed(2)))
   expect verdicts.has(:possible(:running_source)) == (precopy > 0)
   expect verdicts.has(:impossible(:no_handover)) == (precopy > 0)
+}
+
+test "recovery is possible exactly if the survivor has the whole machine" (
+  drawn: SmallMove,
+  host: Host,
+  at: u8,
+) {
+  move = drawn.plain().with_crash(host, at)
+  outcome = move.outcome()
+  happened = outcome.history.map(((_, event)) => event)
+  is_whole = match host {
+    :source => happened.count(event => event is :installed(_)) == small_machine
+    :destination => not happened.any(event => event is :released | :ran(:write(_, _)))
+  }
+
+  match judge(outcome.end) {
+    :not_needed => expect not happened.has(:crashed(host))
+    :possible(survivor) => expect is_whole and survivor.host != host
+    :impossible(_) => expect not is_whole
+  }
+
+  reads = outcome.end.destination.machine.reads
+  expect reads == reads_without_a_move(move.steps())[..reads.size]
+}
+
+// The pages go at ticks 0 and 1, the write is at tick 8, and the source releases at tick 11.
+fn verdict_after(crashes: Str) -> Text {
+  report = run_command(crashes, input: "pages 2\ncompute 8\nwrite 0 0 7\ncompute 9").stdout
+  (report.cut_text("Recovery").1 else panic("no verdict in {report}")).trim()
+}
+
+test "the verdict changes at the tick that decides it" with scenarios {
+  cases = [
+    ("--crash-source 1", "impossible: 1 page never arrived"),
+    ("--crash-source 2", "possible: the destination has every page, and carries on"),
+    ("--crash-destination 0", "possible: the source has every page, and none has changed"),
+    ("--crash-destination 6", "possible: the source has every page, and none has changed"),
+    // The last confirmation is on its way by now, but counts for nothing once there's a crash.
+    ("--crash-destination 7", "possible: the source has every page, and none has changed"),
+    (
+      "--crash-destination 8 --outage 10 1",
+      "possible: the source has every page, and none has changed",
+    ),
+    ("--crash-destination 9 --outage 10 1", "impossible: 1 page had changed at the destination"),
+    ("--crash-destination 11", "impossible: 1 page had changed at the destination"),
+    ("--crash-destination 12", "impossible: the source has released its memory"),
+    ("--crash-destination 0 --crash-source 5000", "impossible: both hosts crashed"),
+    ("--crash-destination 5000", "not needed"),
+  ]
+
+  with_tool(() => {
+    for (crashes, verdict) in cases { expect verdict_after(crashes) == verdict }
+  })
+}
+
+test "the machine is lost if the destination crashes after the release" with scenarios {
+  options = "--crash-destination 11"
+  with_tool(() => {
+    expect run_command(options, input: "pages 1\ncompute 100\nread 0 0\n") == printed("""
+      Trace        unfinished, 1 of 2 steps run
+      Move         finished at tick 10, 1 of 1 page arrived
+      Stalls       0
+      Pages sent   1 (0 demanded, 0 predicted, 1 background)
+      Late copies  0 ignored
+      Pauses       0
+      Crashes      destination at tick 11
+      Recovery     impossible: the source has released its memory
+      """)
+  })
+}
+
+test "the machine outlives a source that has sent every page" with scenarios {
+  options = "--crash-source 2"
+  with_tool(() => {
+    expect run_command(options, input: "pages 2\ncompute 8\nwrite 0 0 7\nread 1 0\n") == printed("""
+      Trace        finished at tick 10, 3 of 3 steps run
+      Move         unfinished, 2 of 2 pages arrived
+      Stalls       0
+      Pages sent   2 (0 demanded, 0 predicted, 2 background)
+      Late copies  0 ignored
+      Pauses       0
+      Crashes      source at tick 2
+      Recovery     possible: the destination has every page, and carries on
+      """)
+  })
+}
+
+test "the source carries on if the destination crashes before the switch" with scenarios {
+  options = "--precopy 6 --latency 2 --lookahead 0 --crash-destination 4"
+  input = "pages 4\nread 0 0\nwrite 0 0 7\ncompute 10\nread 0 0"
+  with_tool(() => {
+    expect run_command(options, input: input) == printed("""
+      Trace        finished at tick 13, 4 of 4 steps run
+      Move         unfinished, 1 of 4 pages arrived
+      Pre-copy     4 sent, 1 stale
+      Switch       never
+      Stalls       0
+      Pages sent   4 (0 demanded, 0 predicted, 4 background)
+      Late copies  0 ignored
+      Pauses       0
+      Crashes      destination at tick 4
+      Recovery     possible: the source still has the machine, and carries on
+      """)
+  })
+}
+
+test "the machine is lost if the source crashes and no handover arrives" with scenarios {
+  options = "--precopy 3 --latency 2 --lookahead 0 --outage 4 5 --crash-source 6"
+  input = "pages 2\ncompute 10\nread 0 0"
+  with_tool(() => {
+    expect run_command(options, input: input) == printed("""
+      Trace        unfinished, 1 of 2 steps run
+      Move         unfinished, 2 of 2 pages arrived
+      Pre-copy     2 sent, 0 stale
+      Switch       at tick 3, never ran again
+      Stalls       0
+      Pages sent   2 (0 demanded, 0 predicted, 2 background)
+      Late copies  0 ignored
+      Pauses       1 that never ended
+      Crashes      source at tick 6
+      Recovery     impossible: the machine never reached the destination
+      """)
+  })
+}
+
+test "only writes at the destination count as changes" with scenarios {
+  options = "--precopy 4 --latency 2 --lookahead 0 --page-interval 3 --crash-destination 10"
+  input = "pages 3\nread 0 0\nwrite 0 0 7\ncompute 2\nread 1 0\nwrite 1 0 8\ncompute 20\nread 0 0"
+  with_tool(() => {
+    expect run_command(options, input: input) == printed("""
+      Trace        unfinished, 6 of 7 steps run
+      Move         unfinished, 2 of 3 pages arrived
+      Pre-copy     2 sent, 1 stale
+      Switch       at tick 4, stopped for 2 ticks
+      Stalls       0
+      Pages sent   4 (0 demanded, 0 predicted, 4 background)
+      Late copies  0 ignored
+      Pauses       0
+      Crashes      destination at tick 10
+      Recovery     impossible: 1 page had changed at the destination
+      """)
+  })
+}
+
+test "the machine is lost if the source crashes after a cancel" with scenarios {
+  options = "--precopy 20 --cancel 3 --latency 2 --lookahead 0 --crash-source 7"
+  input = "pages 2\ncompute 10\nread 0 0"
+  with_tool(() => {
+    expect run_command(options, input: input) == printed("""
+      Trace        unfinished, 1 of 2 steps run
+      Move         unfinished, 2 of 2 pages arrived
+      Pre-copy     2 sent, 0 stale
+      Switch       never
+      Cancel       at tick 3
+      Stalls       0
+      Pages sent   2 (0 demanded, 0 predicted, 2 background)
+      Late copies  0 ignored
+      Pauses       0
+      Crashes      source at tick 7
+      Recovery     impossible: the machine never reached the destination
+      """)
+  })
 }

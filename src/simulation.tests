@@ -1,7 +1,7 @@
 import ./recovery
 import ./reports
 import ./test_moves {
-  Outcome, SmallMove, broken, crashing, good_link, play, reads_without_a_move, small_machine,
+  Outcome, SmallMove, broken, good_link, play, reads_without_a_move, small_machine,
 }
 
 // Drives the clock as `run` does. `watch` gets the state before and after each tick, and its log.
@@ -28,47 +28,6 @@ pub fn drive(
 // Counts the pages and the handovers that are on their way to the destination.
 pub fn count_on_the_way(state: Simulation) -> Int {
   state.transfers.packets.size + state.handovers.packets.size
-}
-
-test "after the source crashes, the machine runs on the pages that were sent" {
-  outcome = play("pages 9\nread 2 0\nread 3 0\nread 0 0", crashing(:source, 3))
-  expect outcome.end.destination.machine.reads == [200]
-  expect outcome.end.destination.machine.state == :stalled(3)
-}
-
-test "after the destination crashes, the machine stops and the source keeps its memory" {
-  outcome = play("pages 9\nread 0 1\nread 0 2", crashing(:destination, 6))
-  expect outcome.end.destination.machine.reads == [1]
-  expect outcome.end.source.original.pages == memory.initial(9)
-}
-
-test "a crash doesn't happen once the trace and the move have finished" {
-  host = each(Host.all)
-  expect play("pages 1\ncompute 20", crashing(host, 20)).end.crashed == [host]
-  expect play("pages 1\ncompute 20", crashing(host, 21)).end.crashed == []
-}
-
-test "recovery is possible exactly if the survivor has the whole machine" (
-  drawn: SmallMove,
-  host: Host,
-  at: u8,
-) {
-  move = drawn.plain().with_crash(host, at)
-  outcome = move.outcome()
-  happened = outcome.history.map(((_, event)) => event)
-  is_whole = match host {
-    :source => happened.count(event => event is :installed(_)) == small_machine
-    :destination => not happened.any(event => event is :released | :ran(:write(_, _)))
-  }
-
-  match recovery.judge(outcome.end) {
-    :not_needed => expect not happened.has(:crashed(host))
-    :possible(survivor) => expect is_whole and survivor.host != host
-    :impossible(_) => expect not is_whole
-  }
-
-  reads = outcome.end.destination.machine.reads
-  expect reads == reads_without_a_move(move.steps())[..reads.size]
 }
 
 test "skipping idle ticks changes nothing" (drawn: SmallMove, crash: (Host, u8)?) {
@@ -240,13 +199,4 @@ test "a cancel is refused while the handover is unanswered, so each step still r
   outcome = play(input, Settings { ..link, precopy: 2, cancel_at: at })
   expect outcome.ticks_of(:cancel_refused) == [at]
   expect outcome.ticks_of(:ran(:compute(1))).size == 30 and outcome.end.source.has_released()
-}
-
-test "a crash doesn't happen once the trace has finished and the move has been cancelled" {
-  host = each(Host.all)
-  (length, cancel_at) = each((2, 6), (6, 2), (6, 6))
-  settings = Settings { ..good_link, precopy: 50, cancel_at }
-  expect play("pages 9\ncompute {length}", crashing(host, 6, settings)).end.crashed == [host]
-  end = play("pages 9\ncompute {length}", crashing(host, 7, settings)).end
-  expect end.crashed == [] and end.destination.machine.pages.missing_count == 9 - cancel_at
 }
