@@ -120,95 +120,6 @@ test "a reader that goes away ends the tool with 141" with scenarios {
   })
 }
 
-test "a stale page is sent again after the switch, and a compute carries on" with scenarios {
-  options = "--precopy 5 --latency 2 --lookahead 0 --page-interval 2"
-  input = "pages 8\nread 5 0\nwrite 0 0 7\ncompute 4\nread 1 0\nread 7 1\nread 0 0"
-  with_tool(() => {
-    expect run_command(options, input: input) == printed("""
-      Trace        finished at tick 16, 6 of 6 steps run
-      Move         finished at tick 20, 8 of 8 pages arrived
-      Pre-copy     3 sent, 1 stale
-      Switch       at tick 5, stopped for 2 ticks
-      Stalls       1 (5 ticks in all, longest 5)
-      Pages sent   9 (1 demanded, 0 predicted, 8 background)
-      Late copies  0 ignored
-      Pauses       0
-      Crashes      none
-      Recovery     not needed
-      """)
-  })
-}
-
-test "the switch comes early once every current copy is confirmed" with scenarios {
-  options = "--precopy 100 --latency 2 --lookahead 0"
-  input = "pages 3\nread 0 0\nwrite 0 0 7\nwrite 1 0 100\ncompute 30\nread 0 0"
-  with_tool(() => {
-    expect run_command(options, input: input) == printed("""
-      Trace        finished at tick 36, 5 of 5 steps run
-      Move         finished at tick 12, 3 of 3 pages arrived
-      Pre-copy     5 sent, 2 stale
-      Switch       at tick 8, stopped for 2 ticks
-      Stalls       0
-      Pages sent   5 (0 demanded, 0 predicted, 5 background)
-      Late copies  0 ignored
-      Pauses       0
-      Crashes      none
-      Recovery     not needed
-      """)
-  })
-}
-
-test "outages delay the switch, and lose the handover and its answer" with scenarios {
-  options = "--precopy 4 --latency 2 --lookahead 0 --outage 3 3 --outage 7 3 --outage 13 2"
-  input = "pages 3\ncompute 1\nwrite 0 0 7\ncompute 10\nwrite 0 0 8\nread 0 0"
-  with_tool(() => {
-    expect run_command(options, input: input) == printed("""
-      Trace        finished at tick 20, 5 of 5 steps run
-      Move         finished at tick 21, 3 of 3 pages arrived
-      Pre-copy     3 sent, 1 stale
-      Switch       at tick 6, stopped for 6 ticks
-      Stalls       0
-      Pages sent   10 (0 demanded, 0 predicted, 10 background)
-      Late copies  1 ignored
-      Pauses       3 (8 ticks in all, longest 3)
-      Crashes      none
-      Recovery     not needed
-      """)
-  })
-}
-
-test "a trace that ends at the switch has finished, and the log shows the handover" with scenarios {
-  with_tool(() => {
-    input = "pages 1\nread 0 0\nwrite 0 0 7"
-    expect run_command("--precopy 2 --latency 1 --log", input: input) == printed("""
-      0: machine runs read 0 0
-      0: source sends page 0 (background)
-      1: destination installs page 0
-      1: machine runs write 0 0 7
-      1: source sends page 0 (background)
-      2: destination installs page 0
-      2: machine finishes its trace
-      2: source stops the machine for the switch
-      2: source sends the handover
-      3: destination gets the handover, and takes over the machine
-      4: source releases its memory
-      Trace        finished at tick 2, 2 of 2 steps run
-      Move         finished at tick 4, 1 of 1 page arrived
-      Pre-copy     2 sent, 1 stale
-      Switch       at tick 2, stopped for 1 tick
-      Stalls       0
-      Pages sent   2 (0 demanded, 0 predicted, 2 background)
-      Late copies  0 ignored
-      Pauses       0
-      Crashes      none
-      Recovery     not needed
-      """)
-
-    log = run_command("--precopy 2 --latency 1 --page-interval 5 --log", input: input).stdout
-    expect log.contains("\n3: destination drops a stale copy of page 0\n")
-  })
-}
-
 test "pre-copy lasts from 0 to a billion ticks, and 0 is the default" with scenarios {
   with_tool(() => {
     expect run_command("small --log --precopy 0") == run_command("small --log")

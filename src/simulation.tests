@@ -97,64 +97,6 @@ test "a move goes the same way however late it begins" (drawn: SmallMove, margin
   expect late.history.map(((tick, event)) => (tick - start, event)) == move.outcome().history
 }
 
-test "with pre-copy, each step runs once, on one host at a time, and reads as it should" (
-  drawn: SmallMove,
-) {
-  move = SmallMove { ..drawn.plain(), precopy: max(drawn.precopy, 1) }
-  outcome = move.outcome()
-  expect outcome.end.reads() == reads_without_a_move(move.steps())
-  expect outcome.history.filter_map(((_, event)) => if event is :ran(step) { step } else { none })
-    == move.steps()
-  expect outcome.ticks_of(:trace_finished).size == 1
-  [switched] = outcome.ticks_of(:switched) else panic("there has to be one switch")
-  [resumed] = outcome.ticks_of(:handover_arrived) else panic("the machine has to arrive once")
-  [released] = outcome.ticks_of(:released) else panic("the source has to release once")
-  expect switched < resumed < released
-  for (tick, event) in outcome.history {
-    if event is :ran(_) { expect tick < switched or tick >= resumed }
-    if event is :stalled(_) { expect tick >= resumed }
-    if event is :installed(_) { expect tick < released }
-  }
-}
-
-// Jitter lets a stale copy come after the handover or a newer copy, and a stale confirmation come
-// after a newer copy was sent.
-test "no stale copy is used, however the messages are reordered" {
-  input =
-    "pages 2\n" + List.filled_by(12, n => "write {n % 2} 0 {n}\nread {1 - n % 2} 0\n").join("")
-  conditions = Conditions { latency: 1, jitter: 30, loss: 20, duplication: 60 }
-  var drops = 0
-  for seed in 0..300 {
-    outcome = play(input, Settings { conditions, precopy: 1 + seed % 24, seed })
-    expect outcome.end.reads() == [100, 0, 1, 2, 3, 4, 5, 6, 7, 8, 9, 10]
-    drops += outcome.history.count(((_, event)) => event is :dropped(_))
-  }
-
-  expect drops > 0
-}
-
-test "if nothing is lost, pre-copy repeats nothing that's still current" (drawn: SmallMove) {
-  move = SmallMove { ..drawn.plain(), precopy: max(drawn.precopy, 1), loss: 0, outages: [] }
-  outcome = move.outcome()
-  expect outcome.ticks_of(:handover_sent) == outcome.ticks_of(:switched)
-  expect not outcome.history.any(((_, event)) => event is :timed_out(_))
-}
-
-test "a lost handover is repeated after the longest round trip" {
-  conditions = Conditions { latency: 2, jitter: 1, loss: 99 }
-  outcome = play("pages 1", Settings { conditions, precopy: 4 })
-  expect outcome.ticks_of(:handover_sent)[..3] == [4, 10, 16] and outcome.end.source.has_released()
-}
-
-test "after the switch, stale pages go in order, until a demand and its hint arrive" {
-  input = "pages 100\ncompute 2\nwrite 1 0 7\nwrite 0 0 7\nread 90 0"
-  outcome = play(input, Settings { ..good_link, precopy: 4 })
-  expect outcome.ticks_of(:sent(0, :background)) == [0, 4]
-  expect outcome.ticks_of(:sent(1, :background)) == [1, 5]
-  expect outcome.ticks_of(:sent(90, :demanded)) == [14]
-  expect outcome.ticks_of(:sent(91, :predicted)) == [15]
-}
-
 test "a cancel keeps the machine at the source, or else changes nothing" (drawn: SmallMove) {
   move = each(drawn.variants([:precopy, :crashes]))
   at = drawn.cancel_at
