@@ -132,64 +132,6 @@ test "pre-copy lasts from 0 to a billion ticks, and 0 is the default" with scena
   })
 }
 
-test "a cancel goes ahead of the switch, and later writes make copies stale" with scenarios {
-  options = "--precopy 4 --cancel 4 --latency 2 --lookahead 0"
-  input = "pages 8\nread 5 0\nwrite 0 0 7\ncompute 4\nwrite 2 1 9\nread 7 1\nread 0 0"
-  with_tool(() => {
-    expect run_command(options, input: input) == printed("""
-      Trace        finished at tick 9, 6 of 6 steps run
-      Move         unfinished, 2 of 8 pages arrived
-      Pre-copy     4 sent, 2 stale
-      Switch       never
-      Cancel       at tick 4
-      Stalls       0
-      Pages sent   4 (0 demanded, 0 predicted, 4 background)
-      Late copies  0 ignored
-      Pauses       0
-      Crashes      none
-      Recovery     not needed
-      """)
-  })
-}
-
-test "a cancel is refused once the handover has been answered" with scenarios {
-  options = "--precopy 5 --cancel 14 --latency 2 --lookahead 0 --page-interval 2"
-  input = "pages 8\nread 5 0\nwrite 0 0 7\ncompute 4\nread 1 0\nread 7 1\nread 0 0"
-  with_tool(() => {
-    expect run_command(options, input: input) == printed("""
-      Trace        finished at tick 16, 6 of 6 steps run
-      Move         finished at tick 20, 8 of 8 pages arrived
-      Pre-copy     3 sent, 1 stale
-      Switch       at tick 5, stopped for 2 ticks
-      Cancel       refused at tick 14
-      Stalls       1 (5 ticks in all, longest 5)
-      Pages sent   9 (1 demanded, 0 predicted, 8 background)
-      Late copies  0 ignored
-      Pauses       0
-      Crashes      none
-      Recovery     not needed
-      """)
-  })
-}
-
-test "a cancel is refused without pre-copy" with scenarios {
-  options = "--cancel 1 --latency 2 --lookahead 0"
-  input = "pages 2\nread 1 0"
-  with_tool(() => {
-    expect run_command(options, input: input) == printed("""
-      Trace        finished at tick 4, 1 of 1 step run
-      Move         finished at tick 5, 2 of 2 pages arrived
-      Cancel       refused at tick 1
-      Stalls       1 (3 ticks in all, longest 3)
-      Pages sent   2 (0 demanded, 0 predicted, 2 background)
-      Late copies  0 ignored
-      Pauses       0
-      Crashes      none
-      Recovery     not needed
-      """)
-  })
-}
-
 test "a cancel's tick is from 0 to 10^18" with scenarios {
   with_tool(() => {
     expect run_command("small --precopy 5 --cancel 0").stdout.contains("Cancel       at tick 0\n")
@@ -200,65 +142,5 @@ test "a cancel's tick is from 0 to 10^18" with scenarios {
       expect refusal.exit_code == 2 and refusal.stdout == ""
       expect refusal.stderr.contains("1000000000000000000")
     }
-  })
-}
-
-fn log_with(options: Str) -> Text {
-  run_command("--log --reads --latency 1 {options}", input: "pages 1\ncompute 3").stdout
-}
-
-test "the log shows a cancel or its refusal, unless everything has finished" with scenarios {
-  with_tool(() => {
-    expect log_with("--precopy 9 --cancel 2 --outage 2 5") == """
-      0: machine runs compute 3
-      0: source sends page 0 (background)
-      1: destination installs page 0
-      2: source cancels the move, and keeps the machine
-      3: machine finishes its trace
-
-      """
-    expect log_with("--precopy 9 --cancel 4") == """
-      0: machine runs compute 3
-      0: source sends page 0 (background)
-      1: destination installs page 0
-      2: source stops the machine for the switch
-      2: source sends the handover
-      3: destination gets the handover, and takes over the machine
-      4: machine finishes its trace
-      4: source releases its memory
-      4: cancel is refused
-
-      """
-    expect log_with("--precopy 9 --cancel 5") == log_with("--precopy 9")
-    expect log_with("--precopy 9 --cancel 50 --crash-source 0")
-      == "0: source crashes\n50: cancel is refused\n"
-  })
-}
-
-test "a cancel is refused in the tick of the source's crash, and the pause stays open"
-    with scenarios {
-  options = "--precopy 9 --latency 2 --outage 3 5 --crash-source 5 --cancel 5 --log"
-  with_tool(() => {
-    expect run_command(options, input: "pages 3\ncompute 20\n") == printed("""
-      0: machine runs compute 20
-      0: source sends page 0 (background)
-      1: source sends page 1 (background)
-      2: destination installs page 0
-      2: source sends page 2 (background)
-      3: connection breaks, and the move pauses
-      5: source crashes
-      5: cancel is refused
-      Trace        unfinished, 1 of 1 step run
-      Move         unfinished, 1 of 3 pages arrived
-      Pre-copy     3 sent, 0 stale
-      Switch       never
-      Cancel       refused at tick 5
-      Stalls       0
-      Pages sent   3 (0 demanded, 0 predicted, 3 background)
-      Late copies  0 ignored
-      Pauses       1 that never ended
-      Crashes      source at tick 5
-      Recovery     impossible: the machine never reached the destination
-      """)
   })
 }

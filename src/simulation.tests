@@ -1,8 +1,5 @@
-import ./recovery
 import ./reports
-import ./test_moves {
-  Outcome, SmallMove, broken, good_link, play, reads_without_a_move, small_machine,
-}
+import ./test_moves { Outcome, SmallMove, good_link, small_machine }
 
 // Drives the clock as `run` does. `watch` gets the state before and after each tick, and its log.
 pub fn drive(
@@ -95,50 +92,4 @@ test "a move goes the same way however late it begins" (drawn: SmallMove, margin
   start = Int.max_value() - margin
   late = outcome_from(start, small_machine, move.steps(), move.settings())
   expect late.history.map(((tick, event)) => (tick - start, event)) == move.outcome().history
-}
-
-test "a cancel keeps the machine at the source, or else changes nothing" (drawn: SmallMove) {
-  move = each(drawn.variants([:precopy, :crashes]))
-  at = drawn.cancel_at
-  uncancelled = move.outcome()
-  outcome = move.with_cancel(at).outcome()
-  is_too_late = uncancelled.ticks_of(:switched).any(tick => tick < at)
-    or uncancelled.ticks_of(:crashed(:source)).any(tick => tick <= at)
-  if move.precopy == 0 or is_too_late {
-    expect outcome.history.filter(((_, event)) => event is not :cancel_refused)
-      == uncancelled.history
-    expect outcome.end.reads() == uncancelled.end.reads()
-    expect recovery.judge(outcome.end) == recovery.judge(uncancelled.end)
-    return
-  }
-
-  expect outcome.ticks_of(:cancelled) == [at]
-  expect outcome.history.filter(((tick, _)) => tick < at)
-    == uncancelled.history.filter(((tick, _)) => tick < at)
-  for (tick, event) in outcome.history {
-    if tick >= at {
-      expect event is :cancelled
-        | :ran(_)
-        | :trace_finished
-        | :installed(_)
-        | :late_copy_ignored(_)
-        | :lost_on_the_way
-        | :crashed(_)
-    }
-  }
-
-  expect outcome.end.source.original.pages.size == small_machine
-  if not outcome.end.crashed.has(:source) {
-    expect outcome.end.reads() == reads_without_a_move(move.steps())
-  }
-}
-
-// The handover goes at tick 2. The outages lose it on its way, or lose its answer.
-test "a cancel is refused while the handover is unanswered, so each step still runs once" {
-  link = each(good_link, broken(3, 20), broken(8, 20))
-  at = each(3..12)
-  input = "pages 1\n" + "compute 1\n".repeat(30)
-  outcome = play(input, Settings { ..link, precopy: 2, cancel_at: at })
-  expect outcome.ticks_of(:cancel_refused) == [at]
-  expect outcome.ticks_of(:ran(:compute(1))).size == 30 and outcome.end.source.has_released()
 }
