@@ -1,4 +1,5 @@
-// These tests run the real main on a simulated machine.
+// The command's exit codes, input and options. Tests in other files also use `with_tool`, which
+// runs the real main on a simulated machine.
 import server/scenarios { CommandResult, run_command, start_command }
 import ./test_moves { Few }
 
@@ -9,14 +10,6 @@ pub fn with_tool(scene: fn()) {
 }
 
 pub fn printed(lines: Str) -> CommandResult { CommandResult { stdout: "{lines}\n" } }
-
-test "a seed repeats its run" with scenarios {
-  with_tool(() => {
-    first = run_command("small --log --loss 30 --seed 7")
-    expect run_command("small --log --loss 30 --seed 7") == first
-    expect run_command("small --log --loss 30 --seed 8") != first
-  })
-}
 
 test "each mistake has its exit code" with scenarios {
   with_tool(() => {
@@ -35,12 +28,53 @@ test "each mistake has its exit code" with scenarios {
   })
 }
 
+test "a reader that goes away ends the tool with 141" with scenarios {
+  with_tool(() => {
+    process = start_command("small")
+    process.close_output()
+    expect process.wait_for_exit(1m) == 141
+  })
+}
+
 test "a CR alone ends a line and its comment, and CR LF is one line end" with scenarios {
   with_tool(() => {
     input = "pages 2 # c\rread 1 0\r\nwrite 1 0 5 # set\rwrite 1 0 6\nread 1 0\r"
     expect run_command("--reads", input: input) == printed("100\n6")
     expect run_command("", input: "pages 2 # c\rread 1 0\r\n\rread 2 0\n")
       == CommandResult { exit_code: 1, stderr: "postcopy: line 4: the machine has no such page\n" }
+  })
+}
+
+test "a seed repeats its run" with scenarios {
+  with_tool(() => {
+    first = run_command("small --log --loss 30 --seed 7")
+    expect run_command("small --log --loss 30 --seed 7") == first
+    expect run_command("small --log --loss 30 --seed 8") != first
+  })
+}
+
+test "pre-copy lasts from 0 to a billion ticks, and 0 is the default" with scenarios {
+  with_tool(() => {
+    expect run_command("small --log --precopy 0") == run_command("small --log")
+    expect run_command("small --precopy 1000000000").exit_code == 0
+    for ticks in ["1000000001", "-1"] {
+      refusal = run_command("--precopy {ticks}", input: "pages 1\n")
+      expect refusal.exit_code == 2 and refusal.stdout == ""
+      expect refusal.stderr.contains("1000000000")
+    }
+  })
+}
+
+test "a cancel's tick is from 0 to 10^18" with scenarios {
+  with_tool(() => {
+    expect run_command("small --precopy 5 --cancel 0").stdout.contains("Cancel       at tick 0\n")
+    expect run_command("small --precopy 5 --cancel 1000000000000000000").stdout
+      .contains("Cancel       refused at tick 1,000,000,000,000,000,000\n")
+    for at in ["1000000000000000001", "-1"] {
+      refusal = run_command("--precopy 5 --cancel {at}", input: "pages 1\n")
+      expect refusal.exit_code == 2 and refusal.stdout == ""
+      expect refusal.stderr.contains("1000000000000000000")
+    }
   })
 }
 
@@ -108,39 +142,6 @@ test "a repeat is refused for a crash or a cancel, and replaces any other number
       }
 
       expect run_with(given + [again]) == expected
-    }
-  })
-}
-
-test "a reader that goes away ends the tool with 141" with scenarios {
-  with_tool(() => {
-    process = start_command("small")
-    process.close_output()
-    expect process.wait_for_exit(1m) == 141
-  })
-}
-
-test "pre-copy lasts from 0 to a billion ticks, and 0 is the default" with scenarios {
-  with_tool(() => {
-    expect run_command("small --log --precopy 0") == run_command("small --log")
-    expect run_command("small --precopy 1000000000").exit_code == 0
-    for ticks in ["1000000001", "-1"] {
-      refusal = run_command("--precopy {ticks}", input: "pages 1\n")
-      expect refusal.exit_code == 2 and refusal.stdout == ""
-      expect refusal.stderr.contains("1000000000")
-    }
-  })
-}
-
-test "a cancel's tick is from 0 to 10^18" with scenarios {
-  with_tool(() => {
-    expect run_command("small --precopy 5 --cancel 0").stdout.contains("Cancel       at tick 0\n")
-    expect run_command("small --precopy 5 --cancel 1000000000000000000").stdout
-      .contains("Cancel       refused at tick 1,000,000,000,000,000,000\n")
-    for at in ["1000000000000000001", "-1"] {
-      refusal = run_command("--precopy 5 --cancel {at}", input: "pages 1\n")
-      expect refusal.exit_code == 2 and refusal.stdout == ""
-      expect refusal.stderr.contains("1000000000000000000")
     }
   })
 }

@@ -1,3 +1,5 @@
+// The clock, and whether the events match what's on the link. The helpers that need the
+// simulation's private parts are here too.
 import ./reports
 import ./test_moves { Outcome, SmallMove, good_link, small_machine }
 
@@ -43,6 +45,25 @@ test "skipping idle ticks changes nothing" (drawn: SmallMove, crash: (Host, u8)?
   expect outcome.history == history
 }
 
+// Begins at a late tick, which a real run only reaches after billions of copies.
+fn outcome_from(start: Tick, page_count: Size, steps: [Step], settings: Settings) -> Outcome {
+  drive(page_count, steps, settings, start: start, (_, _, _) => {})
+}
+
+test "a move that outlasts a 64-bit clock finishes, and is reported" {
+  outcome = outcome_from(Int.max_value(), 100, [], good_link)
+  var tally = reports.Tally()
+  for (tick, event) in outcome.history { tally.record(tick, event) }
+  expect tally.report(outcome.end).contains("finished at tick 9,223,372,036,854,775,916, 100 of")
+}
+
+test "a move goes the same way however late it begins" (drawn: SmallMove, margin: u8) {
+  move = SmallMove { ..drawn.plain(), outages: [] }
+  start = Int.max_value() - margin
+  late = outcome_from(start, small_machine, move.steps(), move.settings())
+  expect late.history.map(((tick, event)) => (tick - start, event)) == move.outcome().history
+}
+
 // Compares a tick's events with what's on the link before and after it.
 fn check_tick(move: SmallMove, before: Simulation, after: Simulation, log: [Event]) {
   can_arrive = not move.is_broken_at(after.now)
@@ -73,23 +94,4 @@ test "the events tell of each copy that's sent or arrives" (drawn: SmallMove) {
   _ = drive(small_machine, move.steps(), move.settings(), (before, after, log) => {
     check_tick(move, before, after, log)
   })
-}
-
-// Begins at a late tick, which a real run only reaches after billions of copies.
-fn outcome_from(start: Tick, page_count: Size, steps: [Step], settings: Settings) -> Outcome {
-  drive(page_count, steps, settings, start: start, (_, _, _) => {})
-}
-
-test "a move that outlasts a 64-bit clock finishes, and is reported" {
-  outcome = outcome_from(Int.max_value(), 100, [], good_link)
-  var tally = reports.Tally()
-  for (tick, event) in outcome.history { tally.record(tick, event) }
-  expect tally.report(outcome.end).contains("finished at tick 9,223,372,036,854,775,916, 100 of")
-}
-
-test "a move goes the same way however late it begins" (drawn: SmallMove, margin: u8) {
-  move = SmallMove { ..drawn.plain(), outages: [] }
-  start = Int.max_value() - margin
-  late = outcome_from(start, small_machine, move.steps(), move.settings())
-  expect late.history.map(((tick, event)) => (tick - start, event)) == move.outcome().history
 }
