@@ -28,6 +28,23 @@ test "scans that take turns are all predicted" {
   expect stalls_in_scans(scans, lookahead: 0) == 300
 }
 
+fn stalls_in_blocks_of(size: Int) -> Int {
+  var input = "pages 200000\n"
+  for block in 0..1000 {
+    for offset in 0..size { input.add("read {10_000 + 100 * block + offset} 0\n") }
+    input.add("compute 20\n")
+  }
+
+  play(input, good_link).history.count(((_, event)) => event is :stalled(_))
+}
+
+// README.md gives this limit, with these numbers.
+test "a scan of blocks of three pages keeps stalling, and one of pairs doesn't" {
+  set_time_limit(120s)
+  expect stalls_in_blocks_of(3) == 2002
+  expect stalls_in_blocks_of(2) == 4
+}
+
 test "a downward scan is predicted, in a file that has a byte-order mark" with scenarios {
   contents = "\u{feff}pages 20\nread 19 0\nread 15 0\nread 11 0\nread 7 0\n"
   with_tool(() => {
