@@ -130,68 +130,78 @@ The largest machine takes 3.5 GB to simulate. A long trace takes more, and so do
 
 The two hosts' rules are in src/source.stet and src/destination.stet, and their messages are in
 src/protocol.stet. The destination spots runs of evenly spaced pages (src/patterns.stet), and the
-source copies ahead of them (src/planner.stet). src/simulation.stet joins the hosts by the network.
-The machine runs in src/original.stet at the source, and in src/machine.stet at the destination.
-Each copy carries its page's version (src/versions.stet), which tells whether it's stale.
+source copies ahead of them (src/planner.stet). The machine runs in src/original.stet at the source,
+and in src/machine.stet at the destination. Each copy carries its page's version
+(src/versions.stet), which tells whether it's stale. src/simulation.stet joins the hosts by the
+network, and drives them from one clock, whose types are in src/ticks.stet.
+
+The tests of whole moves are grouped by subject, in files such as src/outages.tests and
+src/cancel.tests, and share the moves in src/test_moves.tests. `stet prove --thorough` checks the
+proofs, and `stet test --thorough --scripts` runs all the tests.
 
 ## What's proved
 
-These hold for every trace, with or without pre-copy or a cancel, and any delays, losses, repeats,
-outages and crashes. They're about the simulation, from a parsed trace to its final state, and say
-nothing of a run that panics or never ends. What they say about sending is proved of the source's
-turn in each tick, which is the only place where it sends. That a crash, the switch or a cancel
-comes at the right tick is only tested. The numbers are those of the rules in NOTES.md.
+These rules are proved for every trace, with any options. The proofs cover the simulation, from a
+parsed trace to its final state, and say nothing of a run that panics or never ends. Those about
+sending cover the source's turn in each tick, which is the only time that it sends.
 
-1. Every read that the machine makes, on either host, returns what it would have without the move.
-   Once the machine is at the destination, every page there is current.
-2. A late page never overwrites one that the destination has changed.
-3. While a demanded page is waiting to be sent, the source sends only demanded pages. If the machine
-   still lacks that page, no other goes first. A page only counts as demanded if the machine has
-   stalled on it. The source takes in every demand that has arrived before it chooses a page, and
-   remembers it until that page is confirmed. That a demand reaches the source is only tested.
-4. The source keeps all of its memory until the destination has received the machine and every
-   page's current copy, and has confirmed them. It releases nothing in the tick of the destination's
-   crash, or in any later one.
-5. Unless a host crashes or the move is cancelled, a run only ends once the whole trace has run,
-   every page has arrived and the source has released its memory. No page is forgotten: until it's
-   confirmed, it's either waiting to be sent, or has been sent and has a timer running. If the
-   switch never comes, as after a cancel, and the source survives, the whole trace runs there. That
-   a run does end is only tested, since it depends on some messages getting through.
-6. Recovery is only judged possible on a surviving host that has all of the machine's current
-   memory. It's only judged impossible if neither host can run the machine. A surviving destination
-   can if it has the machine and every page. A surviving source can if it still has its memory, and
-   the machine has written nothing at the destination. The verdict's reason and its count of pages
-   are right, but its wording is only tested.
-7. The destination only has the machine once the source has stopped it for good, and it begins with
-   the step at which the source stopped. The count of steps run only goes up, one at a time. That a
-   `compute` lasts its full time across the switch is only tested.
-8. A cancel is carried out if there's pre-copy and the source has neither crashed nor switched.
-   Otherwise it's refused, even if the handover never arrived. After a cancel, the source sends no
-   page or handover and keeps all of its memory, and the destination never gets the machine. No move
-   is cancelled unasked.
-9. Refusing a cancel during a run adds a line to the log, and changes neither host nor the link.
-   That the rest of the run and the report are as without `--cancel` is only tested.
+**The machine's memory stays right.**
+- Every read, on either host, returns what it would have without the move.
+- Once the machine is at the destination, every page there is current. A late copy never overwrites
+  a page that the machine has changed there.
+- The destination only gets the machine once the source has stopped it for good, and it carries on
+  from the same step. The count of steps run only goes up, one at a time.
 
-It's also proved that when an outage loses a page or a handover, the log gets a line for that or for
-a pause.
+**Demanded pages go first.**
+- A page only counts as demanded if the machine has stalled on it.
+- The source takes in every demand that has arrived before it chooses a page, and remembers each one
+  until its page is confirmed.
+- While a demanded page is waiting to be sent, the source sends only demanded pages. If the machine
+  still lacks that page, no other goes ahead of it.
+
+**Nothing is given up early.**
+- The source keeps all of its memory until the destination has the machine and every page's current
+  copy, and has confirmed them. It releases nothing from the tick of the destination's crash on.
+- Until a page is confirmed, it's either waiting to be sent, or has been sent and has a timer.
+- Unless a host crashes or the move is cancelled, a run only ends once the whole trace has run,
+  every page has arrived and the source has released its memory.
+- If the switch never comes and the source survives, the whole trace runs at the source.
+
+**A cancel is safe.**
+- A cancel is carried out if there's pre-copy and the source has neither crashed nor switched, and
+  is refused otherwise. No move is cancelled unasked.
+- After a cancel, the source sends no page or handover and keeps all of its memory, and the
+  destination never gets the machine.
+- Refusing a cancel during a run adds a line to the log, and changes neither host nor the link.
+
+**Losses are reported truthfully.**
+- Recovery is only judged possible on a surviving host that has all of the machine's current memory.
+- It's only judged impossible if neither host can run the machine. A surviving destination can if it
+  has the machine and every page. A surviving source can if it still has its memory, and the machine
+  has written nothing at the destination. The verdict's reason and its count of pages are right.
+- When an outage loses a page or a handover, the log gets a line for that loss or for a pause.
 
 ## What's only tested
 
-- That a run ends, and that the simulator doesn't panic. Indexes and arithmetic are checked at run
-  time, and so is the rule that a stall or a pause only ends after it has begun.
-- The report. It's compared with a plain model (src/report_model.tests) on generated moves with
-  loss, jitter, duplicates, outages and crashes of either or both hosts. Another test compares the
-  events that it counts with the copies on the link.
-- When pages, demands, hints and the handover are sent and sent again, and that nothing crosses a
-  broken connection.
-- Pre-copy's sweep, the ticks of the switch and of a cancel, and which copies are dropped or late.
-  They're compared with a plain model (src/precopy_model.tests) on generated moves with outages and
-  crashes.
-- How a cancel ends a pause, and which crashes still happen after it.
-- Which outages are pauses, and that any other goes unlogged unless it loses a page or a handover.
-- Rule 10: generated traces with any mix of line ends give the right steps and line numbers.
-- That `--reads` warns exactly if the report would call the trace unfinished.
-- Prediction. The planner's choices are compared with a plain model, and spotting runs has examples.
-- That a slow link, a long lookahead or a long pre-copy doesn't make the simulator itself slow
-  (test/speed.sh).
-- Timing, reading the trace and the options, and all else that's printed.
+- Tests check that a run ends, which depends on some messages getting through, and that it doesn't
+  panic. Indexes and arithmetic are checked as the program runs, and so is the rule that a stall or
+  a pause only ends after it has begun.
+- The report is compared with a plain model (src/report_model.tests) on generated moves with every
+  kind of fault. The events that it counts are compared with the copies on the link.
+- Pre-copy is compared with another plain model (src/precopy_model.tests), through outages and
+  crashes. That covers the order of its pages, the ticks of the switch and of a cancel, which copies
+  are dropped or late, and that a `compute` lasts its full time across the switch.
+- The source's choice of predicted pages is compared with a plain rule. Spotting runs is tested by
+  examples.
+- Tests check when pages, demands, hints and the handover are sent and sent again, that a demand
+  reaches the source, and that nothing crosses a broken connection.
+- Tests check which outages are pauses, how a cancel ends a pause, and that any other outage is only
+  logged if it loses a page or a handover.
+- Generated moves check that a crash comes at its tick unless everything is over, and that a refused
+  cancel leaves the rest of the run and the report as they would have been.
+- Generated traces check that any mix of line ends gives the same steps and line numbers, and that
+  `--reads` warns exactly if the report would call the trace unfinished.
+- test/speed.sh checks that a slow link, a long lookahead or a long pre-copy doesn't make the
+  simulator itself slow.
+- All other timing, the reading of the trace and the options, and the wording of everything that's
+  printed are only tested too.
