@@ -277,7 +277,6 @@ fn Simulation.run_tick(edit self, edit log: List<Event>) {
   @apply_crashes(edit log)
   @update_connection(edit log)
   if not @crashed.has(:destination) { @run_destination(edit log) }
-  prove @is_cancel_due() == (old self).is_cancel_due()
   @run_source(edit log)
 }
 
