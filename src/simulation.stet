@@ -327,19 +327,17 @@ fn Simulation.is_over(self) -> Bool {
   @has_finished() or (@source.is_cancelled() and @source.next_step() is none)
 }
 
-// A crash doesn't happen once everything is over.
-fn Simulation.next_crash(self) -> Crash? {
-  crash = try @upcoming_crashes.first()
-  if @is_over() { none } else { crash }
-}
-
 fn Simulation.apply_crashes(edit self, edit log: List<Event>) {
   claim if (old @crashed).has(:source) { @crashed.has(:source) }
   claim if (old @upcoming_crashes).is_empty() {
     @upcoming_crashes.is_empty() and @crashed == old @crashed
   }
 
-  while @next_crash() is some(crash) and crash.at <= @now {
+  while @upcoming_crashes.first() is some(crash) and crash.at <= @now {
+    @upcoming_crashes.pop_front()
+
+    // A crash doesn't happen once everything is over.
+    if @is_over() { continue }
     @crashed.push(crash.host)
     log.push(:crashed(crash.host))
 
@@ -350,8 +348,6 @@ fn Simulation.apply_crashes(edit self, edit log: List<Event>) {
       @transfers.lose_all()
       @handovers.lose_all()
     }
-
-    @upcoming_crashes.pop_front()
   }
 }
 
@@ -544,7 +540,7 @@ fn Simulation.next_tick(self) -> Tick? {
     @notices.next_arrival(),
     if @can_source_send() { @next_send() } else { none },
     @schedule.next_change(@now),
-    @next_crash()?.at,
+    @upcoming_crashes.first()?.at,
     @upcoming_cancel,
   ])
 }
